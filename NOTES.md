@@ -1,0 +1,20 @@
+# Notes
+## Open questions
+- **What is a function's "size"?** SPEC.md gives no unit. It's taken as the number of comparisons (one for each case of a switch, and one for each byte that an `if` tests), since that means the same in every target, and any limit from 1 up can be met. There's no limit on lines or bytes.
+- **Which position "best separates" the candidates?** It's taken as the one that tells the most pairs of them apart, and the leftmost of those that tie.
+- **When do two results "differ"?** The package can't evaluate them, so it compares their text. `1` and `0x1` differ.
+
+## Rules that always hold
+1. Every string that I listed gets its own result. If I asked to ignore case, so does every spelling of it that differs only in ASCII case.
+2. Every other string gets the default.
+3. The generated code never reads past the end of its input.
+4. My list is refused if two of its strings count as equal and have different results. No other list is refused.
+5. No generated function is deeper or larger than my limits, and dividing it into helpers changes no answer.
+6. A function that fits my limits isn't divided.
+7. My result expressions come out exactly as I wrote them.
+
+## Other rules
+- A string is any bytes, and may be empty. So may the list.
+- A string that's listed twice with the same result counts once. With different results it's refused, even when case matters.
+- The order of the list makes no difference to the generated code.
+- A byte that all the remaining candidates share is tested once, before the switch that separates them.
