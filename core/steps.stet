@@ -1,0 +1,16 @@
+// The generated code, before it's put in any target's syntax.
+
+// What a switch looks at: the input's length, or its byte at a position.
+pub type Subject = length | byte(Size)
+
+pub data Test { position: Size, expected: Int }
+pub data Case { label: Int, body: Step }
+
+// Every step ends by returning from the generated function, so no case falls through to the next.
+pub type Step =
+  | found(Text)
+  | missing
+  // Returns the default if a test fails, and otherwise goes on to the step.
+  | check(List<Test>, Step)
+  // Goes on to the step if no case matches.
+  | switch(Subject, List<Case>, Step)
