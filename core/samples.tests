@@ -1,5 +1,5 @@
 // What the tests share: small vocabularies, a plain lookup, and a way to run steps.
-import ./steps { Step }
+import ./steps { Pattern, Step }
 import ./tree { Keyword }
 
 // With so few bytes, words often share some. `@` and the backtick differ in the same bit as the two
@@ -21,19 +21,22 @@ pub type Word = List<Symbol> where it.size <= 5
 pub fn spell(word: Word) -> List<u8> { word.map(symbol => symbol.byte) }
 
 // Gives each word a result that only its equals share.
-pub fn vocabulary(words: [Word]) -> List<Keyword> {
-  words.map(word => Keyword(spell(word), "word{spell(word).map(byte => "_{byte}").join("")}"))
+pub fn vocabulary(words: [Word], ignore_case: Bool) -> List<Keyword> {
+  words.map(word => {
+    key = if ignore_case { spell(word).lower_ascii() } else { spell(word) }
+    Keyword(spell(word), "word{key.map(byte => "_{byte}").join("")}")
+  })
 }
 
 // Gives each word itself as its result.
 pub fn named(words: [Text]) -> List<Keyword> { words.map(word => Keyword(word, word)) }
 
-// The words, and all that are one byte away from any of them.
+// The words, in each case, and all that are one byte away from any of them.
 pub fn near_misses(keywords: [Keyword]) -> List<List<u8>> {
   var inputs: List<List<u8>> = [[]]
   for keyword in keywords {
     word = keyword.word
-    inputs.push(word)
+    inputs.append([word, word.lower_ascii(), word.upper_ascii()])
     for symbol in Symbol.all { inputs.push(word + [symbol.byte]) }
     for at in 0..word.size {
       inputs.push(word[..at] + word[at + 1..])
@@ -44,9 +47,13 @@ pub fn near_misses(keywords: [Keyword]) -> List<List<u8>> {
   inputs
 }
 
+pub fn count_as_equal(a: [u8], b: [u8], ignore_case: Bool) -> Bool {
+  if ignore_case { a.equals_no_case_ascii(b) } else { a == b }
+}
+
 // The model, which searches the list from its start.
-pub fn plain_lookup(keywords: [Keyword], input: [u8]) -> Text? {
-  keywords.first_where(keyword => keyword.word == input)?.result
+pub fn plain_lookup(keywords: [Keyword], input: [u8], ignore_case: Bool) -> Text? {
+  keywords.first_where(keyword => count_as_equal(keyword.word, input, ignore_case))?.result
 }
 
 // Does what the generated code would. A read past the end of the input panics.
@@ -55,7 +62,7 @@ pub fn interpret(step: Step, input: [u8]) -> Text? {
     :found(result) => result
     :missing => none
     :check(tests, next) => {
-      if tests.any(test => input[test.position] != test.expected) { return none }
+      if tests.any(test => not accepts(test.expected, input[test.position])) { return none }
       interpret(next, input)
     }
     :switch(subject, cases, otherwise) => {
@@ -64,7 +71,7 @@ pub fn interpret(step: Step, input: [u8]) -> Text? {
         :byte(position) => input[position]
       }
 
-      matching = cases.filter(case => case.label == value)
+      matching = cases.filter(case => accepts(case.label, value))
       expect matching.size <= 1
       if matching.is_empty() {
         interpret(otherwise, input)
@@ -72,5 +79,12 @@ pub fn interpret(step: Step, input: [u8]) -> Text? {
         interpret(matching[0].body, input)
       }
     }
+  }
+}
+
+fn accepts(pattern: Pattern, value: Int) -> Bool {
+  match pattern {
+    :exactly(expected) => value == expected
+    :either_case(letter) => value == letter or value == letter.upper_ascii()
   }
 }

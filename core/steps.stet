@@ -3,8 +3,13 @@
 // What a switch looks at: the input's length, or its byte at a position.
 pub type Subject = length | byte(Size)
 
-pub data Test { position: Size, expected: Int }
-pub data Case { label: Int, body: Step }
+pub type SmallLetter = u8 where 'a' <= it <= 'z'
+
+// What a length or a byte is compared with.
+pub type Pattern = exactly(Int) | either_case(SmallLetter)
+
+pub data Test { position: Size, expected: Pattern }
+pub data Case { label: Pattern, body: Step }
 
 // Every step ends by returning from the generated function, so no case falls through to the next.
 pub type Step =

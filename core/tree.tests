@@ -1,41 +1,73 @@
-import ./samples { Word, interpret, named, near_misses, plain_lookup, spell, vocabulary }
+import ./samples {
+  Word, count_as_equal, interpret, named, near_misses, plain_lookup, spell, vocabulary,
+}
 
-test "the tree agrees with a search of the list" (words: List<Word>, other: Word) {
-  keywords = vocabulary(words)
-  tree = build(keywords)
+test "the tree agrees with a search of the list" (
+  words: List<Word>,
+  other: Word,
+  ignore_case: Bool,
+) {
+  keywords = vocabulary(words, ignore_case)
+  tree = build(keywords, ignore_case)
   for input in near_misses(keywords) + [spell(other)] {
-    expect interpret(tree, input) == plain_lookup(keywords, input)
+    expect interpret(tree, input) == plain_lookup(keywords, input, ignore_case)
   }
 }
 
-test "the order of the list makes no difference" (words: List<Word>) {
-  expect build(vocabulary(words)) == build(vocabulary(words.reversed()))
+test "the order of the list makes no difference" (words: List<Word>, ignore_case: Bool) {
+  expect build(vocabulary(words, ignore_case), ignore_case)
+    == build(vocabulary(words.reversed(), ignore_case), ignore_case)
 }
 
 test "a list is refused only for two equal words whose results differ" (
   listed: List<(Word, Bool)>,
+  ignore_case: Bool,
 ) {
   keywords = listed.map(((word, result)) => Keyword(spell(word), "{result}"))
-  _ = build(keywords) catch conflict {
+  _ = build(keywords, ignore_case) catch conflict {
     (a, b) = (keywords[conflict.first], keywords[conflict.second])
-    expect conflict.first < conflict.second and a.word == b.word and a.result != b.result
+    expect conflict.first < conflict.second
+      and count_as_equal(a.word, b.word, ignore_case)
+      and a.result != b.result
     return
   }
 
-  expect keywords.all(a => keywords.all(b => a.word != b.word or a.result == b.result))
+  expect keywords.all(
+    a => keywords.all(b => not count_as_equal(a.word, b.word, ignore_case) or a.result == b.result)
+  )
 }
 
-expect build([]) == :missing
-expect build(named(["", ""])) == :switch(:length, [Case { label: 0, body: :found("") }], :missing)
+expect build([], false) == :missing
 
-expect build([Keyword("if", "1"), Keyword("do", "2"), Keyword("if", "3")]) fails Conflict {
+expect build(named(["", ""]), false)
+  == :switch(:length, [Case { label: :exactly(0), body: :found("") }], :missing)
+
+expect build([Keyword("if", "1"), Keyword("do", "2"), Keyword("if", "3")], false) fails Conflict {
   first: 0,
   second: 2,
 }
 
+test "words that differ only in case conflict only if case is ignored" {
+  keywords = [Keyword("get", "1"), Keyword("GET", "2")]
+  expect interpret(build(keywords, false), "GET") == "2"
+  expect build(keywords, true) fails Conflict { first: 0, second: 1 }
+  expect interpret(build([Keyword("get", "1"), Keyword("GET", "1")], true), "gEt") == "1"
+}
+
+test "only the ASCII letters have another case" {
+  for listed in 0..256 {
+    tree = build([Keyword([u8(listed)], "1")], true)
+    for byte in 0..256 {
+      is_other_case =
+        (65 <= listed <= 90 and byte == listed + 32) or (65 <= byte <= 90 and listed == byte + 32)
+      expect (interpret(tree, [u8(byte)]) == "1") == (byte == listed or is_other_case)
+    }
+  }
+}
+
 // What the tree does once it knows the length, for words that all have the same one.
 fn after_length(words: [Text]) -> Step {
-  :switch(:length, [only], :missing) = build(named(words)) else panic("expected one length")
+  :switch(:length, [only], :missing) = build(named(words), false) else panic("expected one length")
   only.body
 }
 
@@ -52,9 +84,9 @@ test "a tie goes to the leftmost position" {
 
 test "a byte that all the candidates share is tested once" {
   cases: List<Case> = [
-    Case { label: 'f', body: :found("if") },
-    Case { label: 'n', body: :found("in") },
+    Case { label: :exactly('f'), body: :found("if") },
+    Case { label: :exactly('n'), body: :found("in") },
   ]
   expect after_length(["in", "if"])
-    == :check([Test { position: 0, expected: 'i' }], :switch(:byte(1), cases, :missing))
+    == :check([Test { position: 0, expected: :exactly('i') }], :switch(:byte(1), cases, :missing))
 }
