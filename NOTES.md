@@ -18,3 +18,4 @@
 - A string that's listed twice with the same result counts once. With different results it's refused, even when case matters.
 - The order of the list makes no difference to the generated code.
 - A byte that all the remaining candidates share is tested once, before the switch that separates them.
+- When a switch is too large, its largest cases move to helpers first. A word or a switch that's too large by itself becomes a chain of helpers, each of which calls the next.

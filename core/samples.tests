@@ -17,6 +17,7 @@ pub table Symbol | byte: u8 {
 }
 
 pub type Word = List<Symbol> where it.size <= 5
+pub type SmallLimit = Int where 1 <= it <= 12
 
 pub fn spell(word: Word) -> List<u8> { word.map(symbol => symbol.byte) }
 
@@ -57,13 +58,14 @@ pub fn plain_lookup(keywords: [Keyword], input: [u8], ignore_case: Bool) -> Text
 }
 
 // Does what the generated code would. A read past the end of the input panics.
-pub fn interpret(step: Step, input: [u8]) -> Text? {
+pub fn interpret(step: Step, input: [u8], helpers: [Step] = []) -> Text? {
   match step {
     :found(result) => result
     :missing => none
+    :call(index) => interpret(helpers[index], input, helpers[..index])
     :check(tests, next) => {
       if tests.any(test => not accepts(test.expected, input[test.position])) { return none }
-      interpret(next, input)
+      interpret(next, input, helpers)
     }
     :switch(subject, cases, otherwise) => {
       value: Int = match subject {
@@ -74,9 +76,9 @@ pub fn interpret(step: Step, input: [u8]) -> Text? {
       matching = cases.filter(case => accepts(case.label, value))
       expect matching.size <= 1
       if matching.is_empty() {
-        interpret(otherwise, input)
+        interpret(otherwise, input, helpers)
       } else {
-        interpret(matching[0].body, input)
+        interpret(matching[0].body, input, helpers)
       }
     }
   }

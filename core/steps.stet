@@ -19,3 +19,8 @@ pub type Step =
   | check(List<Test>, Step)
   // Goes on to the step if no case matches.
   | switch(Subject, List<Case>, Step)
+  // Returns what the helper at this index returns.
+  | call(Size)
+
+// A function calls only the helpers that come before it, so none needs a forward declaration.
+pub data Program { helpers: List<Step>, entry: Step }
