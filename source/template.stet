@@ -1,0 +1,105 @@
+// Text with placeholders, such as `switch (${subject}) {`, and a writer that fills them in.
+
+pub type Slot =
+  | name
+  | type
+  | number
+  | functions
+  | body
+  | cases
+  | condition
+  | subject
+  | position
+  | value
+  | lower
+  | upper
+  | character
+
+// A slot keeps the indentation of its line, for the later lines of whatever fills it.
+type Piece = literal(Text) | line_break | slot(Slot, Text)
+
+pub type Template { pieces: List<Piece> }
+
+pub type TemplateProblem = unknown(Text) | lacks(Text) | unclosed
+
+// The template in this field of a Syntax can't be used.
+pub data BadTemplate { field: Text, problem: TemplateProblem }
+
+BadTemplate is Shown {
+  fn text(self) -> Text {
+    match @problem {
+      :unknown(name) => "the template for {@field} can't use $\{{name}}"
+      :lacks(name) => "the template for {@field} has to use $\{{name}}"
+      :unclosed => "the template for {@field} has a $\{ with no } on its line"
+    }
+  }
+}
+
+// Reads a template, in which `$${` stands for a plain `${`. The field is only for a failure.
+pub fn parse(field: Str, text: Str, required: [Slot], optional: [Slot] = []) -> Template
+    fails BadTemplate {
+  var pieces = List<Piece>()
+  for line in text.split('\n') {
+    if not pieces.is_empty() { pieces.push(:line_break) }
+    pieces.append(parse_line(field, line, required + optional))
+  }
+
+  for slot in required {
+    if not pieces.any(piece => piece is :slot(used, _) and used == slot) {
+      fail BadTemplate { field, problem: :lacks(slot.name) }
+    }
+  }
+
+  Template { pieces }
+}
+
+const blank = ascii_set(" \t")
+
+fn parse_line(field: Str, line: Str, allowed: [Slot]) -> List<Piece> fails BadTemplate {
+  indent = line[..line.skip(0, blank)]
+  var pieces = List<Piece>(), rest = line
+  while rest.cut_text(`${`) is (before, some(after)) {
+    if before.ends_with("$") {
+      pieces.push(:literal(before + `{`))
+      rest = after
+      continue
+    }
+
+    (name, some(after_slot)) = after.cut('}') else fail BadTemplate { field, problem: :unclosed }
+    slot = allowed.first_where(each => each.name == name)
+      else fail BadTemplate { field, problem: :unknown(name) }
+    pieces.append([:literal(before), :slot(slot, indent)])
+    rest = after_slot
+  }
+
+  pieces.push(:literal(rest))
+  pieces
+}
+
+pub type Writer { pub readonly text: Text = "", indent: Text = "" }
+
+// Adds the text as it is. Its own later lines aren't indented, which would change a string literal.
+pub fn Writer.add(edit self, text: Str) {
+  if text.is_empty() { return }
+  if @text.ends_with("\n") { @text.add(@indent) }
+  @text.add(text)
+}
+
+// The next line is indented once something is added to it, so that a blank line stays empty.
+pub fn Writer.end_line(edit self) { @text.add("\n") }
+
+// Adds a template, and calls `fill` to add what goes in each slot.
+pub fn Writer.expand(edit self, template: Template, fill: fn(edit Writer, Slot)) {
+  for piece in template.pieces {
+    match piece {
+      :literal(text) => @add(text)
+      :line_break => @end_line()
+      :slot(slot, indent) => {
+        outer = @indent.size
+        @indent.add(indent)
+        fill(edit self, slot)
+        @indent.truncate(outer)
+      }
+    }
+  }
+}
