@@ -19,3 +19,6 @@
 - The order of the list makes no difference to the generated code.
 - A byte that all the remaining candidates share is tested once, before the switch that separates them.
 - When a switch is too large, its largest cases move to helpers first. A word or a switch that's too large by itself becomes a chain of helpers, each of which calls the next.
+- Every template is checked on every call, even one that this list doesn't need.
+- Helpers are numbered from 1, and each comes before the function that calls it.
+- One `if` tests at most four bytes.

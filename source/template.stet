@@ -76,7 +76,9 @@ fn parse_line(field: Str, line: Str, allowed: [Slot]) -> List<Piece> fails BadTe
   pieces
 }
 
-pub type Writer { pub readonly text: Text = "", indent: Text = "" }
+pub type Writer { pub readonly text: Text, indent: Text }
+
+pub fn Writer.new() -> Writer { Writer { text: "", indent: "" } }
 
 // Adds the text as it is. Its own later lines aren't indented, which would change a string literal.
 pub fn Writer.add(edit self, text: Str) {

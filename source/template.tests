@@ -1,5 +1,5 @@
 fn filled(text: Str, value: Str) -> Text {
-  var writer = Writer {}
+  var writer = Writer()
   writer.expand(parse("sample", text, [], [:value]), (edit out, _) => out.add(value))
   writer.text
 }
@@ -15,7 +15,7 @@ test "a value comes out as it is" (value: Text) {
 
 test "what fills a slot is indented like the slot's line" {
   block = parse("block", "begin\n\t$\{body}\nend", [:body])
-  var writer = Writer {}
+  var writer = Writer()
   writer.expand(block, (edit outer, _) => {
     outer.expand(block, (edit inner, _) => {
       inner.add("one")

@@ -1,0 +1,83 @@
+import ./core/samples { named }
+
+// A made-up language with no switch, whose positions count from 1.
+const basic = Syntax {
+  file: "module $\{name}\n  $\{functions}\nend\n",
+  function: "function $\{name}(s): $\{type}\n  $\{body}\nend",
+  helper: "local function $\{name}$\{number}(s): $\{type}\n  $\{body}\nend",
+  call: `${name}${number}(s)`,
+  answer: `return ${value}`,
+  length: "#s",
+  byte: `s[${position}+1]`,
+  character: `'${character}'`,
+  switch: `${cases}`,
+  case: "if $\{subject} = $\{value}\n  $\{body}",
+  letter_case: "if $\{subject} in $\{lower}$\{upper}\n  $\{body}",
+  guard: `if ${condition} then ${body}`,
+  differs: `${subject} <> ${value}`,
+  letter_differs: `${subject} not in ${lower}${upper}`,
+  either: " or ",
+}
+
+fn lookup_of(take keywords: List<Keyword>, ignore_case: Bool = false) -> Lookup {
+  Lookup { name: "find", result_type: "Token", keywords, default: "other", ignore_case }
+}
+
+test "a lookup is written in the caller's syntax" {
+  lookup =
+    lookup_of([Keyword("in", "IN"), Keyword("i2", "I2"), Keyword("-", "MINUS")], ignore_case: true)
+  expect generate(lookup, basic, Limits { max_nesting: 2, max_comparisons: 3 }) == """
+    module find
+      local function find1(s): Token
+        if s[0+1] not in 'i''I' then return other
+        if s[1+1] = '2'
+          return I2
+        if s[1+1] in 'n''N'
+          return IN
+        return other
+      end
+
+      function find(s): Token
+        if #s = 1
+          if s[0+1] <> '-' then return other
+          return MINUS
+        if #s = 2
+          return find1(s)
+        return other
+      end
+    end
+
+    """
+}
+
+test "an empty list gives a function that returns the default" {
+  expect generate(lookup_of([]), basic)
+    == "module find\n  function find(s): Token\n    return other\n  end\nend\n"
+}
+
+test "a byte that might need an escape is written as a number" {
+  source = generate(lookup_of([Keyword("'\"\\`\n ~é", "X")]), basic)
+  expect source.contains("if s[0+1] <> 39 or s[1+1] <> 34 or s[2+1] <> 92 or s[3+1] <> 96 then")
+  expect source.contains("if s[4+1] <> 10 or s[5+1] <> ' ' or s[6+1] <> '~' or s[7+1] <> 195 then")
+  expect source.contains("if s[8+1] <> 169 then")
+}
+
+test "a length is never written as a character" {
+  expect generate(lookup_of([Keyword("x".repeat(65), "X")]), basic).contains("if #s = 65\n")
+}
+
+test "results and the default come out as they were written" (result: Text, default: Text) {
+  awkward = "{result} $\{value} $$\{\n  second line"
+  source = generate(Lookup { ..lookup_of([Keyword("a", awkward)]), default }, basic)
+  expect source.contains("return {awkward}\n") and source.contains("return {default}\n")
+}
+
+test "a conflict or a bad template is refused" {
+  clashing =
+    lookup_of([Keyword("Host", "1"), Keyword("Date", "2"), Keyword("HOST", "3")], ignore_case: true)
+  expect generate(clashing, basic) fails Conflict { first: 0, second: 2 }
+  expect generate(lookup_of(named(["a"])), Syntax { ..basic, byte: "s[0]" }) fails BadTemplate {
+    field: "byte",
+    problem: :lacks("position"),
+  }
+}
