@@ -15,6 +15,9 @@ data Exam { questions: Text, answers: Text }
 data WrongAnswer { target: Text, question: Text, expected: Text, answer: Text? }
 
 const c_driver: [u8] = embed "drivers/main.c"
+const go_driver: [u8] = embed "drivers/main.go"
+const rust_driver: [u8] = embed "drivers/main.rs"
+const python_driver: [u8] = embed "drivers/main.py"
 
 fn main() {
   trials = all_trials()
@@ -25,6 +28,18 @@ fn main() {
     io.save("{folder}/main.c", program(c_driver, targets.c, "int", trials))
     _ = exec.output("gcc -std=c99 -pedantic -Wall -Wextra -Werror main.c -o c", start)
     grade("C", exam, exec.output("env ./c", start, input: exam.questions))
+    _ = exec.output("g++ -x c++ -Wall -Wextra -Werror main.c -o cpp", start)
+    grade("C++", exam, exec.output("env ./cpp", start, input: exam.questions))
+
+    io.save("{folder}/main.go", program(go_driver, targets.go, "int", trials))
+    grade("Go", exam, exec.output("go run main.go", start, input: exam.questions))
+
+    io.save("{folder}/main.rs", program(rust_driver, targets.rust, "i32", trials))
+    _ = exec.output("rustc --edition 2021 -D warnings main.rs -o rust", start)
+    grade("Rust", exam, exec.output("env ./rust", start, input: exam.questions))
+
+    io.save("{folder}/main.py", program(python_driver, targets.python, "int", trials))
+    grade("Python", exam, exec.output("python3 main.py", start, input: exam.questions))
   })
 }
 

@@ -12,7 +12,7 @@ static int (*const lookups[])(const char *, size_t) = {NAMES};
 int main(void) {
   // Each input ends where an unreadable page begins, so a read past its end is a crash.
   enum { room = 1 << 16 };
-  char *area = mmap(NULL, 2 * room, PROT_READ | PROT_WRITE, MAP_PRIVATE | MAP_ANONYMOUS, -1, 0);
+  char *area = (char *)mmap(NULL, 2 * room, PROT_READ | PROT_WRITE, MAP_PRIVATE | MAP_ANONYMOUS, -1, 0);
   if (area == MAP_FAILED || mprotect(area + room, room, PROT_NONE) != 0) return 1;
 
   static char line[2 * room];
