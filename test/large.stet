@@ -1,0 +1,46 @@
+// Generates lookups for lists that are far larger, longer and deeper than real ones, to show that
+// none takes minutes or runs out of stack.
+import keywords { Keyword, Limits, Lookup }
+import random
+import ../targets
+
+data WrongCount { title: Text, expected: Int, found: Int }
+
+const tightest = Limits { max_nesting: 1, max_comparisons: 1 }
+const loosest = Limits { max_nesting: Int.max_value(), max_comparisons: Int.max_value() }
+
+fn main() {
+  var rng = random.new(1)
+  many = List.filled_by(200_000, index => {
+    List.filled_by(rng.below(12), _ => u8('a' + rng.below(26))) + "{index}".bytes
+  })
+
+  try_all_limits("many words", many)
+  try_all_limits("a long word", [List.filled(300_000, u8('a'))])
+  try_all_limits("many lengths", List.filled_by(1000, length => List.filled(length, u8('a'))))
+
+  // Each switch can tell only one of these from the rest.
+  deep =
+    List.filled_by(500, odd => List.filled_by(500, at => u8(if at == odd { 'y' } else { 'x' })))
+  try_all_limits("a deep tree", deep)
+}
+
+fn try_all_limits(title: Str, words: [List<u8>]) {
+  listed = words.map(word => Keyword(word, "FOUND"))
+  lookup = Lookup {
+    name: "find",
+    result_type: "int",
+    keywords: listed,
+    default: "0",
+    ignore_case: true,
+  }
+
+  for limits in [Limits {}, tightest, loosest] {
+    start = Clock.monotonic()
+    source = keywords.generate(lookup, targets.c, limits)
+    Console.print("{title}, {limits}: {source.size} bytes in {Clock.monotonic() - start}")
+
+    found = source.count("return FOUND;")
+    if found != words.size { fail WrongCount { title, expected: words.size, found } }
+  }
+}
