@@ -1,4 +1,7 @@
 // Decides which branches recognize a list of keywords.
+part tree_proofs
+
+import ./meaning { Run, Outcome, accepts, can_read, outcome, passes, selects }
 import ./steps { Case, Pattern, Step, Subject, Test }
 
 // A string to recognize, and the expression in the target's language that it stands for.
@@ -18,15 +21,90 @@ Conflict is Shown {
 // The keywords, and how they're compared.
 type Vocabulary { keywords: [Keyword], ignore_case: Bool }
 
+// Whether two strings count as equal.
+pub spec fn same_word(a: [u8], b: [u8], ignore_case: Bool) -> Bool {
+  a.size == b.size and every at in 0..a.size { same_byte(a[at], b[at], ignore_case) }
+}
+
+spec fn same_byte(a: u8, b: u8, ignore_case: Bool) -> Bool {
+  a == b
+    or (ignore_case and (('A' <= a <= 'Z' and b == a + 32) or ('A' <= b <= 'Z' and a == b + 32)))
+}
+
+// Whether the two keywords count as equal, and have different results.
+pub spec fn is_conflict(keywords: [Keyword], first: Int, second: Int, ignore_case: Bool) -> Bool {
+  0 <= first < keywords.size
+    and 0 <= second < keywords.size
+    and same_word(keywords[first].word, keywords[second].word, ignore_case)
+    and keywords[first].result != keywords[second].result
+}
+
+// Whether the step gives this run's input the result of every keyword that it counts as equal to,
+// and the default if there's none.
+pub spec fn recognizes(step: Step, keywords: [Keyword], ignore_case: Bool, run: Run) -> Bool {
+  (every keyword in keywords {
+    if same_word(keyword.word, run.input, ignore_case) {
+      outcome(step, run) == :answer(keyword.result)
+    }
+  })
+    and (outcome(step, run) is :default
+      or any keyword in keywords { same_word(keyword.word, run.input, ignore_case) })
+}
+
 pub fn build(keywords: [Keyword], ignore_case: Bool) -> Step fails Conflict {
+  claim if succeeds {
+    every run: Run { recognizes(result, keywords, ignore_case, run) }
+  }
+
+  claim if fails conflict {
+    is_conflict(keywords, conflict.first, conflict.second, ignore_case)
+  }
+
   if keywords.is_empty() { return :missing }
 
   vocabulary = Vocabulary { keywords, ignore_case }
   var cases = List<Case>()
   indexes = List<Size>.filled_by(keywords.size, index => index)
-  for length, group in indexes.group_by(index => keywords[index].word.size) {
+  groups = indexes.group_by(index => keywords[index].word.size)
+  for length, group in groups {
+    invariant every case in cases {
+      every run: Run {
+        if selects(case.label, :length, run.input) {
+          recognizes(case.body, keywords, ignore_case, run)
+        }
+      }
+    }
+
+    invariant every done, _ in groups {
+      _rest.has(done) or any case in cases { case.label == :exactly(done) }
+    }
+
     positions = List<Size>.filled_by(length, position => position)
-    cases.push(Case { label: :exactly(length), body: vocabulary.separate(group, positions) })
+    prove every index in group {
+      index < keywords.size and keywords[index].word.size == length
+    }
+
+    prove every index in 0..keywords.size {
+      if keywords[index].word.size == length { group.has(index) }
+    } by {
+      prove indexes[index] == index
+    }
+
+    body = vocabulary.separate(group, positions)
+    prove every run: Run {
+      if run.input.size == length { recognizes(body, keywords, ignore_case, run) }
+    } by {
+      vocabulary.all_positions(body, group, positions, run)
+    }
+
+    cases.push(Case { label: :exactly(length), body })
+  }
+
+  prove every index, keyword in keywords {
+    any case in cases { case.label == :exactly(keyword.word.size) }
+  } by {
+    prove indexes[index] == index
+    prove groups.has(keyword.word.size)
   }
 
   switch_on(:length, cases)
@@ -35,9 +113,24 @@ pub fn build(keywords: [Keyword], ignore_case: Bool) -> Step fails Conflict {
 // Tells the candidates apart, where they and the input are known to have the same length, and to
 // agree everywhere but at the unread positions. Each candidate is an index into the keywords.
 fn Vocabulary.separate(self, candidates: [Size], unread: [Size]) -> Step fails Conflict {
+  proved require @can_compare(candidates, unread)
+  claim terminates
+  decreases (unread.size, 1)
+  claim if succeeds {
+    every run: Run { @decides(result, candidates, unread, run) }
+  }
+
+  claim if fails conflict { @clash(conflict, candidates, unread) }
+
   // A byte that every candidate has is tested once here, and not again in each case below.
   var tests = List<Test>(), telling = List<Size>()
-  for position in unread {
+  for at, position in unread {
+    invariant every each in telling { unread.has(each) }
+    invariant every test in tests { unread.has(test.position) and @is_shared(test, candidates) }
+    invariant every each in unread[..at] {
+      telling.has(each) or any test in tests { test.position == each }
+    }
+
     byte = @byte(candidates[0], position)
     if candidates.all(index => @byte(index, position) == byte) {
       tests.push(Test { position, expected: @pattern(byte) })
@@ -49,7 +142,13 @@ fn Vocabulary.separate(self, candidates: [Size], unread: [Size]) -> Step fails C
   next: Step = if telling.is_empty() {
     :found(@shared_result(candidates))
   } else {
+    // allow(deep-input): a tree that's n switches deep takes over n keywords of n bytes each
     @split(candidates, telling)
+  }
+
+  prove every run: Run { @decides(next, candidates, telling, run) }
+  prove every run: Run { @decides(:check(tests, next), candidates, unread, run) } by {
+    @tests_first(tests, next, candidates, unread, telling, run)
   }
 
   if tests.is_empty() { next } else { :check(tests, next) }
@@ -57,12 +156,51 @@ fn Vocabulary.separate(self, candidates: [Size], unread: [Size]) -> Step fails C
 
 // Switches on the position that separates the candidates best.
 fn Vocabulary.split(self, candidates: [Size], telling: [Size]) -> Step fails Conflict {
+  proved require @can_compare(candidates, telling), telling.size > 0
+  decreases (telling.size, 0)
+  claim if succeeds {
+    every run: Run { @decides(result, candidates, telling, run) }
+  }
+
+  claim if fails conflict { @clash(conflict, candidates, telling) }
+
   best = @most_telling(candidates, telling)
   unread = telling.filter(position => position != best)
 
   var cases = List<Case>()
-  for byte, group in candidates.group_by(index => @byte(index, best)) {
-    cases.push(Case { label: @pattern(byte), body: @separate(group, unread) })
+  groups = candidates.group_by(index => @byte(index, best))
+  for byte, group in groups {
+    invariant every case in cases {
+      every run: Run {
+        if selects(case.label, :byte(best), run.input) {
+          @decides(case.body, candidates, telling, run)
+        }
+      }
+    }
+
+    invariant every done, _ in groups {
+      _rest.has(done) or any case in cases { case.label == @pattern(done) }
+    }
+
+    prove every index in group { candidates.has(index) and @byte(index, best) == byte }
+    prove every index in candidates {
+      if @byte(index, best) == byte { group.has(index) }
+    }
+
+    body = @separate(group, unread)
+    prove every run: Run {
+      if selects(@pattern(byte), :byte(best), run.input) {
+        @decides(body, candidates, telling, run)
+      }
+    } by {
+      @one_more_position(body, candidates, group, telling, unread, best, byte, run)
+    }
+
+    cases.push(Case { label: @pattern(byte), body })
+  }
+
+  prove every index in candidates {
+    any case in cases { case.label == @pattern(@byte(index, best)) }
   }
 
   switch_on(:byte(best), cases)
@@ -80,6 +218,10 @@ fn Vocabulary.pattern(self, byte: u8) -> Pattern {
 
 // The cases are sorted so that the order of the keywords makes no difference to the code.
 fn switch_on(subject: Subject, take cases: List<Case>) -> Step {
+  claim every run: Run {
+    if can_read(subject, run.input) { picks_a_case(outcome(result, run), subject, old cases, run) }
+  }
+
   cases.sort_by_int(case => match case.label {
     :exactly(value) => value
     :either_case(letter) => Int(letter)
@@ -90,6 +232,8 @@ fn switch_on(subject: Subject, take cases: List<Case>) -> Step {
 
 // Returns the first of the positions that leave the fewest pairs of candidates in the same case.
 fn Vocabulary.most_telling(self, candidates: [Size], positions: [Size]) -> Size {
+  claim positions.has(result)
+
   var best = positions[0], fewest = Int.max_value()
   for position in positions {
     var seen = [0; 256], pairs = 0
@@ -108,6 +252,12 @@ fn Vocabulary.most_telling(self, candidates: [Size], positions: [Size]) -> Size 
 
 // Returns the result of candidates that nothing tells apart.
 fn Vocabulary.shared_result(self, candidates: [Size]) -> Text fails Conflict {
+  claim if succeeds {
+    every index in candidates { index < @keywords.size and @keywords[index].result == result }
+  }
+
+  claim if fails conflict { @clash(conflict, candidates, []) }
+
   first = candidates[0]
   for second in candidates {
     if @keywords[second].result != @keywords[first].result { fail Conflict { first, second } }

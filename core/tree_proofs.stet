@@ -1,0 +1,160 @@
+// The terms and lemmas that tree.stet's proofs use.
+part of tree
+
+// There's a candidate, and each has a byte at each of the positions.
+spec fn Vocabulary.can_compare(self, candidates: [Size], positions: [Size]) -> Bool {
+  candidates.size > 0 and every index in candidates {
+    index < @keywords.size and every position in positions { position < @keywords[index].word.size }
+  }
+}
+
+spec fn Vocabulary.agrees_at(self, index: Size, input: [u8], position: Size) -> Bool {
+  index < @keywords.size
+    and position < @keywords[index].word.size
+    and position < input.size
+    and same_byte(@keywords[index].word[position], input[position], @ignore_case)
+}
+
+spec fn Vocabulary.agrees(self, index: Size, input: [u8], positions: [Size]) -> Bool {
+  index < @keywords.size and every position in positions { @agrees_at(index, input, position) }
+}
+
+// Like `recognizes`, but for only some of the keywords, and going by only some of their positions.
+spec fn Vocabulary.decides(
+  self,
+  step: Step,
+  candidates: [Size],
+  positions: [Size],
+  run: Run,
+) -> Bool {
+  if any position in positions { position >= run.input.size } { return true }
+
+  (every index in candidates {
+    if @agrees(index, run.input, positions) {
+      outcome(step, run) == :answer(@keywords[index].result)
+    }
+  })
+    and (outcome(step, run) is :default
+      or any index in candidates { @agrees(index, run.input, positions) })
+}
+
+// Like `is_conflict`, in the same way.
+spec fn Vocabulary.clash(self, conflict: Conflict, candidates: [Size], positions: [Size]) -> Bool {
+  candidates.has(conflict.first)
+    and candidates.has(conflict.second)
+    and conflict.second < @keywords.size
+    and @agrees(conflict.first, @keywords[conflict.second].word, positions)
+    and @keywords[conflict.first].result != @keywords[conflict.second].result
+}
+
+// Whether the test is for a byte that every candidate has.
+spec fn Vocabulary.is_shared(self, test: Test, candidates: [Size]) -> Bool {
+  every index in candidates {
+    index < @keywords.size
+      and test.position < @keywords[index].word.size
+      and test.expected == @pattern(@byte(index, test.position))
+  }
+}
+
+// Whether this is the outcome of a case that matches, or the default if none does.
+spec fn picks_a_case(picked: Outcome, subject: Subject, cases: [Case], run: Run) -> Bool {
+  (any case in cases {
+    selects(case.label, subject, run.input) and picked == outcome(case.body, run)
+  }) or (picked is :default and every case in cases { not selects(case.label, subject, run.input) })
+}
+
+proof fn Vocabulary.all_positions(self, step: Step, group: [Size], positions: [Size], run: Run) {
+  require positions.size == run.input.size, every at, position in positions { position == at }
+  require every index in group {
+    index < @keywords.size and @keywords[index].word.size == run.input.size
+  }
+
+  require every index in 0..@keywords.size {
+    if @keywords[index].word.size == run.input.size { group.has(index) }
+  }
+
+  require @decides(step, group, positions, run)
+  claim recognizes(step, @keywords, @ignore_case, run)
+
+  prove every index in group {
+    @agrees(index, run.input, positions)
+      == same_word(@keywords[index].word, run.input, @ignore_case)
+  } by {
+    @agrees_everywhere(index, run.input, positions)
+  }
+}
+
+proof fn Vocabulary.agrees_everywhere(self, index: Size, input: [u8], positions: [Size]) {
+  require positions.size == input.size, every at, position in positions { position == at }
+  require index < @keywords.size, @keywords[index].word.size == input.size
+  claim @agrees(index, input, positions) == same_word(@keywords[index].word, input, @ignore_case)
+
+  prove every at in 0..input.size {
+    if @agrees(index, input, positions) {
+      same_byte(@keywords[index].word[at], input[at], @ignore_case)
+    }
+  } by {
+    prove positions[at] == at
+  }
+}
+
+proof fn Vocabulary.tests_first(
+  self,
+  tests: [Test],
+  next: Step,
+  candidates: [Size],
+  unread: [Size],
+  telling: [Size],
+  run: Run,
+) {
+  require @can_compare(candidates, unread), every position in telling { unread.has(position) }
+  require every test in tests { unread.has(test.position) and @is_shared(test, candidates) }
+  require every position in unread {
+    telling.has(position) or any test in tests { test.position == position }
+  }
+
+  require @decides(next, candidates, telling, run)
+  claim @decides(:check(tests, next), candidates, unread, run)
+
+  prove every test in tests {
+    every index in candidates {
+      passes(test, run.input) == @agrees_at(index, run.input, test.position)
+    }
+  }
+
+  prove every index in candidates {
+    @agrees(index, run.input, unread)
+      == (@agrees(index, run.input, telling) and every test in tests { passes(test, run.input) })
+  }
+}
+
+proof fn Vocabulary.one_more_position(
+  self,
+  step: Step,
+  candidates: [Size],
+  group: [Size],
+  telling: [Size],
+  unread: [Size],
+  best: Size,
+  byte: u8,
+  run: Run,
+) {
+  require @can_compare(candidates, telling), telling.has(best), group.size > 0
+  require unread == telling.filter(position => position != best)
+  require every index in group { candidates.has(index) and @byte(index, best) == byte }
+  require every index in candidates {
+    if @byte(index, best) == byte { group.has(index) }
+  }
+
+  require @decides(step, group, unread, run), selects(@pattern(byte), :byte(best), run.input)
+  claim @decides(step, candidates, telling, run)
+
+  prove candidates.has(group[0])
+  prove every index in candidates {
+    @agrees_at(index, run.input, best) == (@byte(index, best) == byte)
+  }
+
+  prove every index in candidates {
+    @agrees(index, run.input, telling) == (group.has(index) and @agrees(index, run.input, unread))
+  }
+}
