@@ -1,4 +1,10 @@
 // Divides a tree of steps among functions that each fit the caller's limits.
+part division_proofs
+
+import ./meaning {
+  Run, calls_only_first, can_read, comparison_count, nests_within, outcome, passes, program_outcome,
+  run_on, selects,
+}
 import ./steps { Case, Program, Step, Subject, Test }
 
 pub type Limit = Int where it >= 1
@@ -12,22 +18,56 @@ pub data Limits {
 }
 
 type Divider { limits: Limits, helpers: List<Step> = [] }
+  claim every index, helper in @helpers {
+    fits(helper, @limits) and calls_only_first(helper, index)
+  }
+
+// Whether the step can be the whole of one function.
+pub spec fn fits(step: Step, limits: Limits) -> Bool {
+  nests_within(step, limits.max_nesting) and comparison_count(step) <= limits.max_comparisons
+}
 
 pub fn divide(tree: Step, limits: Limits) -> Program {
+  proved require calls_only_first(tree, 0)
+  claim fits(result.entry, limits) and every helper in result.helpers { fits(helper, limits) }
+  claim every input: List<u8> {
+    undivided = outcome(tree, run_on(result.helpers, input))
+    undivided is :fault or program_outcome(result, input) == undivided
+  }
+
   var divider = Divider { limits }
   entry = divider.fit(tree)
+  prove every input: List<u8> { is_run_of(divider.helpers, run_on(divider.helpers, input)) } by {
+    runs_agree(divider.helpers, input)
+  }
+
   Program { helpers: divider.helpers, entry }
 }
 
 // Returns a step that does the same and fits in one function. It works from the leaves up, so that
 // each helper takes as much of the tree as it can.
 fn Divider.fit(edit self, step: Step) -> Step {
+  proved require calls_only_first(step, 0)
+  claim @grew_from(old self) and @can_use(result)
+  claim every run: Run {
+    if is_run_of(@helpers, run) { stands_for(result, step, run) }
+  }
+
   match step {
     :found(_) | :missing | :call(_) => step
     :check(tests, next) => @fit_tests(tests, @fit(next))
     :switch(subject, cases, otherwise) => {
       var fitted = List<Case>()
-      for case in cases {
+      for at, case in cases {
+        invariant @grew_from(old self) and fitted.size == at
+        invariant every each in fitted { @can_nest(each.body) }
+        invariant every index, each in fitted { each.label == cases[index].label }
+        invariant every run: Run {
+          if is_run_of(@helpers, run) {
+            every index, each in fitted { stands_for(each.body, cases[index].body, run) }
+          }
+        }
+
         body = @fit(case.body)
         is_too_deep = nesting(body) >= @limits.max_nesting
         fitted.push(Case {
@@ -36,17 +76,49 @@ fn Divider.fit(edit self, step: Step) -> Step {
         })
       }
 
-      @fit_cases(subject, fitted, @fit(otherwise))
+      after = @fit(otherwise)
+      prove every run: Run {
+        if is_run_of(@helpers, run) { stands_for(:switch(subject, fitted, after), step, run) }
+      } by {
+        same_labels(subject, fitted, after, cases, otherwise, run)
+      }
+
+      @fit_cases(subject, fitted, after)
     }
   }
 }
 
 // Too many tests for one function become a chain of functions, which is built from its end.
 fn Divider.fit_tests(edit self, tests: [Test], take next: Step) -> Step {
+  proved require @can_use(next)
+  claim @grew_from(old self) and @can_use(result)
+  claim every run: Run {
+    if is_run_of(@helpers, run) {
+      outcome(result, run) == outcome(:check(tests, old next), run)
+    }
+  }
+
   var rest = next, end = tests.size
   while end > 0 {
+    invariant @grew_from(old self) and @can_use(rest) and 0 <= end <= tests.size
+    invariant every run: Run {
+      if is_run_of(@helpers, run) {
+        outcome(rest, run) == outcome(:check(tests[end..], old next), run)
+      }
+    }
+
     start = max(0, end - @limits.max_comparisons)
-    rest = :check(tests[start..end], @leave_room(end - start, rest))
+    after = @leave_room(end - start, rest)
+    prove every run: Run {
+      if is_run_of(@helpers, run) {
+        outcome(:check(tests[start..end], after), run)
+          == outcome(:check(tests[start..], old next), run)
+      }
+    } by {
+      chained_tests(tests, old next, start, end, after, run)
+    }
+
+    rest = :check(tests[start..end], after)
     end = start
   }
 
@@ -55,12 +127,37 @@ fn Divider.fit_tests(edit self, tests: [Test], take next: Step) -> Step {
 
 // So do too many cases. Each switch goes on to the next if none of its own cases match.
 fn Divider.fit_cases(edit self, subject: Subject, cases: [Case], take otherwise: Step) -> Step {
+  proved require @can_use(otherwise), every case in cases { @can_nest(case.body) }
+  claim @grew_from(old self) and @can_use(result)
+  claim every run: Run {
+    if is_run_of(@helpers, run) and can_read(subject, run.input) {
+      outcome(result, run) == outcome(:switch(subject, cases, old otherwise), run)
+    }
+  }
+
   var rest = otherwise, end = cases.size
   while end > 0 {
+    invariant @grew_from(old self) and @can_use(rest) and 0 <= end <= cases.size
+    invariant every run: Run {
+      if is_run_of(@helpers, run) and can_read(subject, run.input) {
+        outcome(rest, run) == outcome(:switch(subject, cases[end..], old otherwise), run)
+      }
+    }
+
     start = max(0, end - @limits.max_comparisons)
     after = @leave_room(end - start, rest)
     room = @limits.max_comparisons - (end - start) - comparisons(after)
-    rest = :switch(subject, @shrink_bodies(cases[start..end], room), after)
+    shrunk = @shrink_bodies(cases[start..end], room)
+    prove every run: Run {
+      if is_run_of(@helpers, run) and can_read(subject, run.input) {
+        outcome(:switch(subject, shrunk, after), run)
+          == outcome(:switch(subject, cases[start..], old otherwise), run)
+      }
+    } by {
+      chained_cases(subject, cases, old otherwise, start, end, shrunk, after, run)
+    }
+
+    rest = :switch(subject, shrunk, after)
     end = start
   }
 
@@ -69,14 +166,35 @@ fn Divider.fit_cases(edit self, subject: Subject, cases: [Case], take otherwise:
 
 // Moves a step to a helper if it wouldn't fit in one function with that many more comparisons.
 fn Divider.leave_room(edit self, needed: Int, take step: Step) -> Step {
+  proved require @can_use(step), 0 <= needed <= @limits.max_comparisons
+  claim @grew_from(old self) and @can_use(result)
+  claim comparison_count(result) + needed <= @limits.max_comparisons
+  claim every run: Run {
+    if is_run_of(@helpers, run) { outcome(result, run) == outcome(old step, run) }
+  }
+
   if comparisons(step) > @limits.max_comparisons - needed { @outline(step) } else { step }
 }
 
 // Moves the largest bodies to helpers, until the rest have no more comparisons than there's room
 // for.
 fn Divider.shrink_bodies(edit self, take cases: List<Case>, room: Int) -> List<Case> {
+  proved require room >= 0, every case in cases { @can_nest(case.body) }
+  claim @grew_from(old self) and every case in result { @can_nest(case.body) }
+  claim result.size == (old cases).size and result.sum(case => comparison_count(case.body)) <= room
+  claim every run: Run {
+    if is_run_of(@helpers, run) { same_cases(result, old cases, run) }
+  }
+
   var shrunk = cases, sizes = shrunk.map(case => comparisons(case.body))
   while sizes.sum() > room {
+    invariant @grew_from(old self) and every case in shrunk { @can_nest(case.body) }
+    invariant shrunk.size == (old cases).size
+      and sizes == shrunk.map(case => comparison_count(case.body))
+    invariant every run: Run {
+      if is_run_of(@helpers, run) { same_cases(shrunk, old cases, run) }
+    }
+
     largest = sizes.find_max_by(size => size) else panic("the room is never negative")
     shrunk[largest].body = @outline(replace(edit shrunk[largest].body, :missing))
     sizes[largest] = 0
@@ -87,11 +205,19 @@ fn Divider.shrink_bodies(edit self, take cases: List<Case>, room: Int) -> List<C
 
 // Makes the step a helper, and returns a call of it.
 fn Divider.outline(edit self, take step: Step) -> Step {
+  proved require @can_use(step)
+  claim @grew_from(old self) and @can_nest(result) and comparison_count(result) == 0
+  claim every run: Run {
+    if is_run_of(@helpers, run) { outcome(result, run) == outcome(old step, run) }
+  }
+
   @helpers.push(step)
   :call(@helpers.size - 1)
 }
 
 fn nesting(step: Step) -> Int {
+  claim every levels: Int { nests_within(step, levels) == (result <= levels) }
+
   match step {
     :found(_) | :missing | :call(_) => 0
     :check(_, next) => max(1, nesting(next))
@@ -104,6 +230,8 @@ fn nesting(step: Step) -> Int {
 }
 
 fn comparisons(step: Step) -> Int {
+  claim result == comparison_count(step)
+
   match step {
     :found(_) | :missing | :call(_) => 0
     :check(tests, next) => tests.size + comparisons(next)

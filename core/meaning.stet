@@ -50,3 +50,55 @@ pub spec fn outcome(step: Step, run: Run) -> Outcome {
     }
   }
 }
+
+// Works out what each helper returns, from the first to the last.
+pub spec fn run_on(helpers: [Step], input: [u8]) -> Run {
+  claim result.input == input and result.returns.size == helpers.size
+
+  last = helpers.last() else return Run { input, returns: [] }
+  earlier = run_on(helpers[..helpers.size - 1], input)
+  Run { input, returns: earlier.returns + [outcome(last, earlier)] }
+}
+
+// What a call of the generated function comes to.
+pub spec fn program_outcome(program: Program, input: [u8]) -> Outcome {
+  outcome(program.entry, run_on(program.helpers, input))
+}
+
+// Whether the step calls only the first `count` helpers.
+pub spec fn calls_only_first(step: Step, count: Int) -> Bool {
+  match step {
+    :found(_) | :missing => true
+    :call(index) => index < count
+    :check(_, next) => calls_only_first(next, count)
+    :switch(_, cases, otherwise) => calls_only_first(otherwise, count)
+      and every case in cases { calls_only_first(case.body, count) }
+  }
+}
+
+pub proof fn more_helpers(step: Step, fewer: Int, more: Int) {
+  about calls_only_first(step, fewer), calls_only_first(step, more)
+  claim if calls_only_first(step, fewer) and fewer <= more { calls_only_first(step, more) }
+}
+
+// Whether the step has at most that many branches inside one another.
+pub spec fn nests_within(step: Step, levels: Int) -> Bool {
+  match step {
+    :found(_) | :missing | :call(_) => levels >= 0
+    :check(_, next) => levels >= 1 and nests_within(next, levels)
+    :switch(_, cases, otherwise) => levels >= 1
+      and nests_within(otherwise, levels)
+      and every case in cases { nests_within(case.body, levels - 1) }
+  }
+}
+
+pub spec fn comparison_count(step: Step) -> Int {
+  claim result >= 0
+
+  match step {
+    :found(_) | :missing | :call(_) => 0
+    :check(tests, next) => tests.size + comparison_count(next)
+    :switch(_, cases, otherwise) =>
+      cases.size + cases.sum(case => comparison_count(case.body)) + comparison_count(otherwise)
+  }
+}

@@ -1,7 +1,7 @@
 // Decides which branches recognize a list of keywords.
 part tree_proofs
 
-import ./meaning { Run, Outcome, accepts, can_read, outcome, passes, selects }
+import ./meaning { Run, Outcome, accepts, calls_only_first, can_read, outcome, passes, selects }
 import ./steps { Case, Pattern, Step, Subject, Test }
 
 // A string to recognize, and the expression in the target's language that it stands for.
@@ -56,6 +56,7 @@ pub fn build(keywords: [Keyword], ignore_case: Bool) -> Step fails Conflict {
     every run: Run { recognizes(result, keywords, ignore_case, run) }
   }
 
+  claim if succeeds { calls_only_first(result, 0) }
   claim if fails conflict {
     is_conflict(keywords, conflict.first, conflict.second, ignore_case)
   }
@@ -67,6 +68,7 @@ pub fn build(keywords: [Keyword], ignore_case: Bool) -> Step fails Conflict {
   indexes = List<Size>.filled_by(keywords.size, index => index)
   groups = indexes.group_by(index => keywords[index].word.size)
   for length, group in groups {
+    invariant every case in cases { calls_only_first(case.body, 0) }
     invariant every case in cases {
       every run: Run {
         if selects(case.label, :length, run.input) {
@@ -120,6 +122,7 @@ fn Vocabulary.separate(self, candidates: [Size], unread: [Size]) -> Step fails C
     every run: Run { @decides(result, candidates, unread, run) }
   }
 
+  claim if succeeds { calls_only_first(result, 0) }
   claim if fails conflict { @clash(conflict, candidates, unread) }
 
   // A byte that every candidate has is tested once here, and not again in each case below.
@@ -162,6 +165,7 @@ fn Vocabulary.split(self, candidates: [Size], telling: [Size]) -> Step fails Con
     every run: Run { @decides(result, candidates, telling, run) }
   }
 
+  claim if succeeds { calls_only_first(result, 0) }
   claim if fails conflict { @clash(conflict, candidates, telling) }
 
   best = @most_telling(candidates, telling)
@@ -170,6 +174,7 @@ fn Vocabulary.split(self, candidates: [Size], telling: [Size]) -> Step fails Con
   var cases = List<Case>()
   groups = candidates.group_by(index => @byte(index, best))
   for byte, group in groups {
+    invariant every case in cases { calls_only_first(case.body, 0) }
     invariant every case in cases {
       every run: Run {
         if selects(case.label, :byte(best), run.input) {
@@ -218,6 +223,10 @@ fn Vocabulary.pattern(self, byte: u8) -> Pattern {
 
 // The cases are sorted so that the order of the keywords makes no difference to the code.
 fn switch_on(subject: Subject, take cases: List<Case>) -> Step {
+  claim if every case in old cases { calls_only_first(case.body, 0) } {
+    calls_only_first(result, 0)
+  }
+
   claim every run: Run {
     if can_read(subject, run.input) { picks_a_case(outcome(result, run), subject, old cases, run) }
   }

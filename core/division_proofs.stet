@@ -1,0 +1,120 @@
+// The terms and lemmas that division.stet's proofs use.
+part of division
+
+// Helpers are only ever added.
+spec fn Divider.grew_from(self, before: Divider) -> Bool {
+  @limits == before.limits
+    and before.helpers.size <= @helpers.size
+    and every index, helper in before.helpers { @helpers[index] == helper }
+}
+
+// Whether the step could be the next function.
+spec fn Divider.can_use(self, step: Step) -> Bool {
+  fits(step, @limits) and calls_only_first(step, @helpers.size)
+}
+
+// Whether it's also shallow enough to be the body of a case.
+spec fn Divider.can_nest(self, step: Step) -> Bool {
+  @can_use(step) and nests_within(step, @limits.max_nesting - 1)
+}
+
+// Whether the run has what these helpers really return. It may have more helpers after them.
+spec fn is_run_of(helpers: [Step], run: Run) -> Bool {
+  helpers.size <= run.returns.size
+    and every index, helper in helpers { run.returns[index] == outcome(helper, run) }
+}
+
+spec fn stands_for(step: Step, original: Step, run: Run) -> Bool {
+  outcome(original, run) is :fault or outcome(step, run) == outcome(original, run)
+}
+
+spec fn same_cases(a: [Case], b: [Case], run: Run) -> Bool {
+  a.size == b.size and every at, case in a {
+    case.label == b[at].label and outcome(case.body, run) == outcome(b[at].body, run)
+  }
+}
+
+proof fn same_labels(
+  subject: Subject,
+  cases: [Case],
+  after: Step,
+  originals: [Case],
+  otherwise: Step,
+  run: Run,
+) {
+  require cases.size == originals.size, stands_for(after, otherwise, run)
+  require every at, case in cases {
+    case.label == originals[at].label and stands_for(case.body, originals[at].body, run)
+  }
+
+  claim stands_for(:switch(subject, cases, after), :switch(subject, originals, otherwise), run)
+}
+
+proof fn chained_tests(tests: [Test], next: Step, start: Size, end: Size, after: Step, run: Run) {
+  require start <= end <= tests.size,
+    outcome(after, run) == outcome(:check(tests[end..], next), run)
+  claim outcome(:check(tests[start..end], after), run) == outcome(:check(tests[start..], next), run)
+
+  prove tests[start..] == tests[start..end] + tests[end..]
+
+  find_join(tests[start..end], tests[end..], test => not passes(test, run.input))
+}
+
+proof fn chained_cases(
+  subject: Subject,
+  cases: [Case],
+  otherwise: Step,
+  start: Size,
+  end: Size,
+  shrunk: [Case],
+  after: Step,
+  run: Run,
+) {
+  require start <= end <= cases.size,
+    can_read(subject, run.input),
+    same_cases(shrunk, cases[start..end], run)
+  require outcome(after, run) == outcome(:switch(subject, cases[end..], otherwise), run)
+  claim outcome(:switch(subject, shrunk, after), run)
+    == outcome(:switch(subject, cases[start..], otherwise), run)
+
+  prove cases[start..] == cases[start..end] + cases[end..]
+
+  find_join(cases[start..end], cases[end..], case => selects(case.label, subject, run.input))
+  prove shrunk.find_where(case => selects(case.label, subject, run.input))
+    == cases[start..end].find_where(case => selects(case.label, subject, run.input))
+}
+
+// A step's outcome doesn't depend on the helpers that it doesn't call.
+proof fn ignores_later_helpers(step: Step, count: Int, a: Run, b: Run) {
+  require calls_only_first(step, count), a.input == b.input
+  require count <= a.returns.size,
+    count <= b.returns.size,
+    every index in 0..count { a.returns[index] == b.returns[index] }
+  claim outcome(step, a) == outcome(step, b)
+
+  match step {
+    :found(_) | :missing | :call(_) => {}
+    :check(_, next) => ignores_later_helpers(next, count, a, b)
+    :switch(_, cases, otherwise) => {
+      ignores_later_helpers(otherwise, count, a, b)
+      prove every case in cases { outcome(case.body, a) == outcome(case.body, b) } by {
+        ignores_later_helpers(case.body, count, a, b)
+      }
+    }
+  }
+}
+
+proof fn runs_agree(helpers: [Step], input: [u8]) {
+  require every index, helper in helpers { calls_only_first(helper, index) }
+  claim is_run_of(helpers, run_on(helpers, input))
+
+  if helpers.size > 0 {
+    earlier = helpers[..helpers.size - 1]
+    runs_agree(earlier, input)
+    prove every index, helper in helpers {
+      outcome(helper, run_on(earlier, input)) == outcome(helper, run_on(helpers, input))
+    } by {
+      ignores_later_helpers(helper, index, run_on(earlier, input), run_on(helpers, input))
+    }
+  }
+}
