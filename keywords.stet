@@ -3,8 +3,10 @@
 
 pub module
 
-import ./core/division
-import ./core/tree
+import ./core/division { fits }
+import ./core/meaning { program_outcome }
+import ./core/steps { Program }
+import ./core/tree { is_conflict, same_word }
 import ./source/printing { Printer }
 import ./source/syntax as syntaxes
 import ./source/template
@@ -38,5 +40,51 @@ pub fn generate(lookup: Lookup, syntax: Syntax, limits: Limits = Limits {}) -> T
     default: lookup.default,
   }
 
-  printer.print(division.divide(tree.build(lookup.keywords, lookup.ignore_case), limits))
+  printer.print(plan(lookup.keywords, lookup.ignore_case, limits))
+}
+
+// Decides on every branch and helper, which leaves only their spelling to the syntax.
+fn plan(keywords: [Keyword], ignore_case: Bool, limits: Limits) -> Program fails Conflict {
+  // Every listed string gets its own result.
+  claim if succeeds {
+    every input: List<u8> {
+      every keyword in keywords {
+        if same_word(keyword.word, input, ignore_case) {
+          program_outcome(result, input) == :answer(keyword.result)
+        }
+      }
+    }
+  }
+
+  // Every other string gets the default.
+  claim if succeeds {
+    every input: List<u8> {
+      if every keyword in keywords { not same_word(keyword.word, input, ignore_case) } {
+        program_outcome(result, input) is :default
+      }
+    }
+  }
+
+  // No input is read past its end, and none leads to a helper that's missing.
+  claim if succeeds {
+    every input: List<u8> { program_outcome(result, input) is not :fault }
+  }
+
+  // A list is refused exactly when it has a conflict, and the refusal points to one.
+  claim if fails conflict {
+    is_conflict(keywords, conflict.first, conflict.second, ignore_case)
+  }
+
+  claim if succeeds {
+    every first in 0..keywords.size {
+      every second in 0..keywords.size { not is_conflict(keywords, first, second, ignore_case) }
+    }
+  }
+
+  // Every function is within the limits.
+  claim if succeeds {
+    fits(result.entry, limits) and every helper in result.helpers { fits(helper, limits) }
+  }
+
+  division.divide(tree.build(keywords, ignore_case), limits)
 }
