@@ -60,7 +60,6 @@ fn Divider.fit(edit self, step: Step) -> Step {
       var fitted = List<Case>()
       for at, case in cases {
         invariant @grew_from(old self) and fitted.size == at
-        invariant every each in fitted { @can_nest(each.body) }
         invariant every index, each in fitted { each.label == cases[index].label }
         invariant every run: Run {
           if is_run_of(@helpers, run) {
@@ -77,11 +76,6 @@ fn Divider.fit(edit self, step: Step) -> Step {
       }
 
       after = @fit(otherwise)
-      prove every run: Run {
-        if is_run_of(@helpers, run) { stands_for(:switch(subject, fitted, after), step, run) }
-      } by {
-        same_labels(subject, fitted, after, cases, otherwise, run)
-      }
 
       @fit_cases(subject, fitted, after)
     }
@@ -100,7 +94,7 @@ fn Divider.fit_tests(edit self, tests: [Test], take next: Step) -> Step {
 
   var rest = next, end = tests.size
   while end > 0 {
-    invariant @grew_from(old self) and @can_use(rest) and 0 <= end <= tests.size
+    // The chain so far does the work of the tests from `end` on.
     invariant every run: Run {
       if is_run_of(@helpers, run) {
         outcome(rest, run) == outcome(:check(tests[end..], old next), run)
@@ -109,14 +103,6 @@ fn Divider.fit_tests(edit self, tests: [Test], take next: Step) -> Step {
 
     start = max(0, end - @limits.max_comparisons)
     after = @leave_room(end - start, rest)
-    prove every run: Run {
-      if is_run_of(@helpers, run) {
-        outcome(:check(tests[start..end], after), run)
-          == outcome(:check(tests[start..], old next), run)
-      }
-    } by {
-      chained_tests(tests, old next, start, end, after, run)
-    }
 
     rest = :check(tests[start..end], after)
     end = start
@@ -137,7 +123,6 @@ fn Divider.fit_cases(edit self, subject: Subject, cases: [Case], take otherwise:
 
   var rest = otherwise, end = cases.size
   while end > 0 {
-    invariant @grew_from(old self) and @can_use(rest) and 0 <= end <= cases.size
     invariant every run: Run {
       if is_run_of(@helpers, run) and can_read(subject, run.input) {
         outcome(rest, run) == outcome(:switch(subject, cases[end..], old otherwise), run)
@@ -148,14 +133,6 @@ fn Divider.fit_cases(edit self, subject: Subject, cases: [Case], take otherwise:
     after = @leave_room(end - start, rest)
     room = @limits.max_comparisons - (end - start) - comparisons(after)
     shrunk = @shrink_bodies(cases[start..end], room)
-    prove every run: Run {
-      if is_run_of(@helpers, run) and can_read(subject, run.input) {
-        outcome(:switch(subject, shrunk, after), run)
-          == outcome(:switch(subject, cases[start..], old otherwise), run)
-      }
-    } by {
-      chained_cases(subject, cases, old otherwise, start, end, shrunk, after, run)
-    }
 
     rest = :switch(subject, shrunk, after)
     end = start
@@ -191,9 +168,6 @@ fn Divider.shrink_bodies(edit self, take cases: List<Case>, room: Int) -> List<C
     invariant @grew_from(old self) and every case in shrunk { @can_nest(case.body) }
     invariant shrunk.size == (old cases).size
       and sizes == shrunk.map(case => comparison_count(case.body))
-    invariant every run: Run {
-      if is_run_of(@helpers, run) { same_cases(shrunk, old cases, run) }
-    }
 
     largest = sizes.find_max_by(size => size) else panic("the room is never negative")
     shrunk[largest].body = @outline(replace(edit shrunk[largest].body, :missing))

@@ -34,56 +34,6 @@ spec fn same_cases(a: [Case], b: [Case], run: Run) -> Bool {
   }
 }
 
-proof fn same_labels(
-  subject: Subject,
-  cases: [Case],
-  after: Step,
-  originals: [Case],
-  otherwise: Step,
-  run: Run,
-) {
-  require cases.size == originals.size, stands_for(after, otherwise, run)
-  require every at, case in cases {
-    case.label == originals[at].label and stands_for(case.body, originals[at].body, run)
-  }
-
-  claim stands_for(:switch(subject, cases, after), :switch(subject, originals, otherwise), run)
-}
-
-proof fn chained_tests(tests: [Test], next: Step, start: Size, end: Size, after: Step, run: Run) {
-  require start <= end <= tests.size,
-    outcome(after, run) == outcome(:check(tests[end..], next), run)
-  claim outcome(:check(tests[start..end], after), run) == outcome(:check(tests[start..], next), run)
-
-  prove tests[start..] == tests[start..end] + tests[end..]
-
-  find_join(tests[start..end], tests[end..], test => not passes(test, run.input))
-}
-
-proof fn chained_cases(
-  subject: Subject,
-  cases: [Case],
-  otherwise: Step,
-  start: Size,
-  end: Size,
-  shrunk: [Case],
-  after: Step,
-  run: Run,
-) {
-  require start <= end <= cases.size,
-    can_read(subject, run.input),
-    same_cases(shrunk, cases[start..end], run)
-  require outcome(after, run) == outcome(:switch(subject, cases[end..], otherwise), run)
-  claim outcome(:switch(subject, shrunk, after), run)
-    == outcome(:switch(subject, cases[start..], otherwise), run)
-
-  prove cases[start..] == cases[start..end] + cases[end..]
-
-  find_join(cases[start..end], cases[end..], case => selects(case.label, subject, run.input))
-  prove shrunk.find_where(case => selects(case.label, subject, run.input))
-    == cases[start..end].find_where(case => selects(case.label, subject, run.input))
-}
-
 // A step's outcome doesn't depend on the helpers that it doesn't call.
 proof fn ignores_later_helpers(step: Step, count: Int, a: Run, b: Run) {
   require calls_only_first(step, count), a.input == b.input

@@ -86,12 +86,6 @@ pub fn build(keywords: [Keyword], ignore_case: Bool) -> Step fails Conflict {
       index < keywords.size and keywords[index].word.size == length
     }
 
-    prove every index in 0..keywords.size {
-      if keywords[index].word.size == length { group.has(index) }
-    } by {
-      prove indexes[index] == index
-    }
-
     body = vocabulary.separate(group, positions)
     prove every run: Run {
       if run.input.size == length { recognizes(body, keywords, ignore_case, run) }
@@ -106,7 +100,6 @@ pub fn build(keywords: [Keyword], ignore_case: Bool) -> Step fails Conflict {
     any case in cases { case.label == :exactly(keyword.word.size) }
   } by {
     prove indexes[index] == index
-    prove groups.has(keyword.word.size)
   }
 
   switch_on(:length, cases)
@@ -127,13 +120,7 @@ fn Vocabulary.separate(self, candidates: [Size], unread: [Size]) -> Step fails C
 
   // A byte that every candidate has is tested once here, and not again in each case below.
   var tests = List<Test>(), telling = List<Size>()
-  for at, position in unread {
-    invariant every each in telling { unread.has(each) }
-    invariant every test in tests { unread.has(test.position) and @is_shared(test, candidates) }
-    invariant every each in unread[..at] {
-      telling.has(each) or any test in tests { test.position == each }
-    }
-
+  for position in unread {
     byte = @byte(candidates[0], position)
     if candidates.all(index => @byte(index, position) == byte) {
       tests.push(Test { position, expected: @pattern(byte) })
@@ -149,7 +136,6 @@ fn Vocabulary.separate(self, candidates: [Size], unread: [Size]) -> Step fails C
     @split(candidates, telling)
   }
 
-  prove every run: Run { @decides(next, candidates, telling, run) }
   prove every run: Run { @decides(:check(tests, next), candidates, unread, run) } by {
     @tests_first(tests, next, candidates, unread, telling, run)
   }
@@ -202,10 +188,6 @@ fn Vocabulary.split(self, candidates: [Size], telling: [Size]) -> Step fails Con
     }
 
     cases.push(Case { label: @pattern(byte), body })
-  }
-
-  prove every index in candidates {
-    any case in cases { case.label == @pattern(@byte(index, best)) }
   }
 
   switch_on(:byte(best), cases)

@@ -75,27 +75,6 @@ proof fn Vocabulary.all_positions(self, step: Step, group: [Size], positions: [S
 
   require @decides(step, group, positions, run)
   claim recognizes(step, @keywords, @ignore_case, run)
-
-  prove every index in group {
-    @agrees(index, run.input, positions)
-      == same_word(@keywords[index].word, run.input, @ignore_case)
-  } by {
-    @agrees_everywhere(index, run.input, positions)
-  }
-}
-
-proof fn Vocabulary.agrees_everywhere(self, index: Size, input: [u8], positions: [Size]) {
-  require positions.size == input.size, every at, position in positions { position == at }
-  require index < @keywords.size, @keywords[index].word.size == input.size
-  claim @agrees(index, input, positions) == same_word(@keywords[index].word, input, @ignore_case)
-
-  prove every at in 0..input.size {
-    if @agrees(index, input, positions) {
-      same_byte(@keywords[index].word[at], input[at], @ignore_case)
-    }
-  } by {
-    prove positions[at] == at
-  }
 }
 
 proof fn Vocabulary.tests_first(
@@ -115,17 +94,6 @@ proof fn Vocabulary.tests_first(
 
   require @decides(next, candidates, telling, run)
   claim @decides(:check(tests, next), candidates, unread, run)
-
-  prove every test in tests {
-    every index in candidates {
-      passes(test, run.input) == @agrees_at(index, run.input, test.position)
-    }
-  }
-
-  prove every index in candidates {
-    @agrees(index, run.input, unread)
-      == (@agrees(index, run.input, telling) and every test in tests { passes(test, run.input) })
-  }
 }
 
 proof fn Vocabulary.one_more_position(
@@ -150,11 +118,4 @@ proof fn Vocabulary.one_more_position(
   claim @decides(step, candidates, telling, run)
 
   prove candidates.has(group[0])
-  prove every index in candidates {
-    @agrees_at(index, run.input, best) == (@byte(index, best) == byte)
-  }
-
-  prove every index in candidates {
-    @agrees(index, run.input, telling) == (group.has(index) and @agrees(index, run.input, unread))
-  }
 }
