@@ -81,3 +81,24 @@ test "a conflict or a bad template is refused" {
     problem: :lacks("position"),
   }
 }
+
+test "a syntax that never looks at the subject, or at a letter, is refused" {
+  lookup = lookup_of(named(["a"]))
+  expect generate(lookup, Syntax { ..basic, case: `case ${value}: ${body}` }) fails BadTemplate {
+    field: "case",
+    problem: :lacks("subject"),
+  }
+
+  expect generate(lookup, Syntax {
+    ..basic,
+    letter_case: `case ${lower}: ${body}`,
+  }) fails BadTemplate { field: "letter_case", problem: :lacks("subject") }
+
+  expect generate(lookup, Syntax { ..basic, letter_differs: `${subject} <> 0` }) fails BadTemplate {
+    field: "letter_differs",
+    problem: :lacks("lower"),
+  }
+
+  folding = Syntax { ..basic, letter_differs: `upper(${subject}) <> ${upper}` }
+  expect generate(Lookup { ..lookup, ignore_case: true }, folding).contains("upper(s[0+1]) <> 'A'")
+}

@@ -1,5 +1,5 @@
 // How a target language writes each part of a lookup.
-import ./template { BadTemplate, Template, parse }
+import ./template { BadTemplate, Slot, Template, parse }
 
 // Each field is a template, in which a placeholder such as `${body}` is filled in, and `$${` stands
 // for a plain `${`. The templates choose the names of the input's parameters.
@@ -21,8 +21,8 @@ pub data Syntax {
   // A literal that's equal to the byte of a printable ASCII `${character}`, which is never a quote
   // or a backslash. If this is none, every byte is written as a decimal number.
   character: Text? = none,
-  // A statement around `${cases}`, which may use `${subject}`. If no case matches, it has to go on
-  // to the next statement.
+  // A statement around `${cases}`. If it doesn't use `${subject}`, each case has to. If no case
+  // matches, it has to go on to the next statement.
   switch: Text,
   // Runs `${body}` if the subject is `${value}`. It may use `${subject}`. A body always returns.
   case: Text,
@@ -58,6 +58,10 @@ pub data Templates {
 }
 
 pub fn read_templates(syntax: Syntax) -> Templates fails BadTemplate {
+  // Each case has to name the subject if the switch doesn't.
+  switch = parse("switch", syntax.switch, [:cases], [:subject])
+  in_each_case: List<Slot> = if switch.has(:subject) { [:body] } else { [:subject, :body] }
+
   Templates {
     file: parse("file", syntax.file, [:functions], [:name]),
     function: parse("function", syntax.function, [:body], [:name, :type]),
@@ -67,12 +71,22 @@ pub fn read_templates(syntax: Syntax) -> Templates fails BadTemplate {
     length: parse("length", syntax.length, []),
     byte: parse("byte", syntax.byte, [:position]),
     character: syntax.character.map(text => parse("character", text, [:character])),
-    switch: parse("switch", syntax.switch, [:cases], [:subject]),
-    case: parse("case", syntax.case, [:value, :body], [:subject]),
-    letter_case: parse("letter_case", syntax.letter_case, [:body], [:subject, :lower, :upper]),
+    switch,
+    case: parse("case", syntax.case, in_each_case + [:value], [:subject]),
+    letter_case: parse_for_letter("letter_case", syntax.letter_case, in_each_case),
     guard: parse("guard", syntax.guard, [:condition, :body]),
     differs: parse("differs", syntax.differs, [:subject, :value]),
-    letter_differs: parse("letter_differs", syntax.letter_differs, [:subject], [:lower, :upper]),
+    letter_differs: parse_for_letter("letter_differs", syntax.letter_differs, [:subject]),
     either: parse("either", syntax.either, []),
   }
+}
+
+// One of the letter's two cases is enough, since a target can fold the subject to that one.
+fn parse_for_letter(field: Str, text: Str, required: [Slot]) -> Template fails BadTemplate {
+  template = parse(field, text, required, [:subject, :lower, :upper])
+  if not template.has(:lower) and not template.has(:upper) {
+    fail BadTemplate { field, problem: :lacks("lower") }
+  }
+
+  template
 }

@@ -44,13 +44,16 @@ pub fn parse(field: Str, text: Str, required: [Slot], optional: [Slot] = []) -> 
     pieces.append(parse_line(field, line, required + optional))
   }
 
+  template = Template { pieces }
   for slot in required {
-    if not pieces.any(piece => piece is :slot(used, _) and used == slot) {
-      fail BadTemplate { field, problem: :lacks(slot.name) }
-    }
+    if not template.has(slot) { fail BadTemplate { field, problem: :lacks(slot.name) } }
   }
 
-  Template { pieces }
+  template
+}
+
+pub fn Template.has(self, slot: Slot) -> Bool {
+  @pieces.any(piece => piece is :slot(used, _) and used == slot)
 }
 
 const blank = ascii_set(" \t")
