@@ -86,5 +86,7 @@ fn plan(keywords: [Keyword], ignore_case: Bool, limits: Limits) -> Program fails
     fits(result.entry, limits) and every helper in result.helpers { fits(helper, limits) }
   }
 
+  claim terminates
+
   division.divide(tree.build(keywords, ignore_case), limits)
 }

@@ -76,7 +76,6 @@ fn Divider.fit(edit self, step: Step) -> Step {
       }
 
       after = @fit(otherwise)
-
       @fit_cases(subject, fitted, after)
     }
   }
@@ -103,7 +102,6 @@ fn Divider.fit_tests(edit self, tests: [Test], take next: Step) -> Step {
 
     start = max(0, end - @limits.max_comparisons)
     after = @leave_room(end - start, rest)
-
     rest = :check(tests[start..end], after)
     end = start
   }
@@ -133,7 +131,6 @@ fn Divider.fit_cases(edit self, subject: Subject, cases: [Case], take otherwise:
     after = @leave_room(end - start, rest)
     room = @limits.max_comparisons - (end - start) - comparisons(after)
     shrunk = @shrink_bodies(cases[start..end], room)
-
     rest = :switch(subject, shrunk, after)
     end = start
   }
@@ -165,6 +162,7 @@ fn Divider.shrink_bodies(edit self, take cases: List<Case>, room: Int) -> List<C
 
   var shrunk = cases, sizes = shrunk.map(case => comparisons(case.body))
   while sizes.sum() > room {
+    decreases sizes.sum()
     invariant @grew_from(old self) and every case in shrunk { @can_nest(case.body) }
     invariant shrunk.size == (old cases).size
       and sizes == shrunk.map(case => comparison_count(case.body))

@@ -62,6 +62,8 @@ fn parse_line(field: Str, line: Str, allowed: [Slot]) -> List<Piece> fails BadTe
   indent = line[..line.skip(0, blank)]
   var pieces = List<Piece>(), rest = line
   while rest.cut_text(`${`) is (before, some(after)) {
+    decreases rest.size
+
     if before.ends_with("$") {
       pieces.push(:literal(before + `{`))
       rest = after
