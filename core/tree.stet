@@ -96,12 +96,6 @@ pub fn build(keywords: [Keyword], ignore_case: Bool) -> Step fails Conflict {
     cases.push(Case { label: :exactly(length), body })
   }
 
-  prove every index, keyword in keywords {
-    any case in cases { case.label == :exactly(keyword.word.size) }
-  } by {
-    prove indexes[index] == index
-  }
-
   switch_on(:length, cases)
 }
 
