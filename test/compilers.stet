@@ -1,5 +1,6 @@
 // Generates lookups for each target, builds them with its real compiler, and compares their answers
-// with a search of the list.
+// with a search of the list. The lookups are built apart from the driver that calls them, so they
+// can't lean on its imports, and have to export just what it needs.
 import codec
 import exec
 import io
@@ -12,35 +13,83 @@ data Trial { lookup: Lookup, limits: Limits }
 // What every driver is asked, and what it has to answer, with a line for each input.
 data Exam { questions: Text, answers: Text }
 
+// The folder that the programs are built in, and what they're tried on.
+data Bench { folder: Path, trials: [Trial], exam: Exam }
+
 data WrongAnswer { target: Text, question: Text, expected: Text, answer: Text? }
+data WrongExports { target: Text, exported: Text }
+data NotJustCode { target: Text, symbol: Text }
 
 const c_driver: [u8] = embed "drivers/main.c"
 const go_driver: [u8] = embed "drivers/main.go"
 const rust_driver: [u8] = embed "drivers/main.rs"
 const python_driver: [u8] = embed "drivers/main.py"
+const python_exports: [u8] = embed "drivers/exports.py"
 
 fn main() {
   trials = all_trials()
   exam = exam_for(trials)
   io.with_temp_folder(folder => {
-    start = exec.Start { folder, input_permit: exec.any_input() }
-
-    io.save("{folder}/main.c", program(c_driver, targets.c, "int", trials))
-    _ = exec.output("gcc -std=c99 -pedantic -Wall -Wextra -Werror main.c -o c", start)
-    grade("C", exam, exec.output("env ./c", start, input: exam.questions))
-    _ = exec.output("g++ -x c++ -Wall -Wextra -Werror main.c -o cpp", start)
-    grade("C++", exam, exec.output("env ./cpp", start, input: exam.questions))
-
-    io.save("{folder}/main.go", program(go_driver, targets.go, "int", trials))
-    grade("Go", exam, exec.output("go run main.go", start, input: exam.questions))
-
-    io.save("{folder}/main.rs", program(rust_driver, targets.rust, "i32", trials))
-    _ = exec.output("rustc --edition 2021 -D warnings main.rs -o rust", start)
-    grade("Rust", exam, exec.output("env ./rust", start, input: exam.questions))
-
-    io.save("{folder}/main.py", program(python_driver, targets.python, "int", trials))
-    grade("Python", exam, exec.output("python3 main.py", start, input: exam.questions))
+    bench = Bench { folder, trials, exam }
+    bench.try_c()
+    bench.try_go()
+    bench.try_rust()
+    bench.try_python()
   })
+}
+
+fn Bench.try_c(self) {
+  names = @names("find")
+  io.save("{@folder}/lookups.c", @sources(names, targets.c, "int"))
+  io.save("{@folder}/main.c", with_names(c_driver, names))
+
+  _ = @run("gcc -std=c99 -pedantic -Wall -Wextra -Werror -c lookups.c main.c")
+  check_symbols("C", @run("nm lookups.o"), names)
+  _ = @run("gcc main.o lookups.o -o c")
+  @grade("C", "env ./c")
+
+  _ = @run("g++ -x c++ -Wall -Wextra -Werror -c lookups.c main.c")
+  check_symbols("C++", @run("nm --demangle lookups.o"), names)
+  _ = @run("g++ main.o lookups.o -o cpp")
+  @grade("C++", "env ./cpp")
+}
+
+fn Bench.try_go(self) {
+  names = @names("Find")
+  io.make_folders("{@folder}/go/lookups")
+  io.save("{@folder}/go/go.mod", "module exam\n\ngo 1.18\n")
+  io.save("{@folder}/go/lookups/all.go", "package lookups\n\n{@sources(names, targets.go, "int")}")
+  io.save("{@folder}/go/main.go", with_names(go_driver, names))
+
+  // Each line is like `func Find0(kw string) int`.
+  exported = @run("go -C go doc -short ./lookups")
+  check_exports("Go", exported.lines().map(line => line.trim_prefix("func ").cut('(').0), names)
+  @grade("Go", "go -C go run .")
+}
+
+fn Bench.try_rust(self) {
+  names = @names("find")
+  io.save("{@folder}/lookups.rs", "#![no_std]\n{@sources(names, targets.rust, "i32")}")
+  io.save("{@folder}/main.rs", with_names(rust_driver, names))
+
+  _ = @run("rustc --edition 2021 -D warnings --crate-type lib lookups.rs")
+
+  // The object has no bitcode, which nm may be too old to read.
+  _ = @run("rustc --edition 2021 --crate-type lib --emit obj -C embed-bitcode=no lookups.rs")
+  exported = @run("nm --demangle --extern-only --defined-only --just-symbols lookups.o")
+  check_exports("Rust", exported.lines().map(line => line.trim_prefix("lookups::")), names)
+  _ = @run("rustc --edition 2021 -D warnings --extern lookups=liblookups.rlib main.rs -o rust")
+  @grade("Rust", "env ./rust")
+}
+
+fn Bench.try_python(self) {
+  names = @names("find")
+  io.save("{@folder}/lookups.py", @sources(names, targets.python, "int"))
+  io.save("{@folder}/main.py", with_names(python_driver, names))
+  io.save("{@folder}/exports.py", python_exports)
+
+  check_exports("Python", @run("python3 exports.py").lines(), names)
+  @grade("Python", "python3 main.py")
 }
 
 fn vocabularies() -> List<List<List<u8>>> {
@@ -93,13 +142,7 @@ fn all_trials() -> List<Trial> {
       // A word's result is the index of the first word that counts as equal to it.
       listed = words.map(word => Keyword(word, "{find(words, word, ignore_case)}"))
       for limits in all_limits {
-        lookup = Lookup {
-          name: "find{trials.size}",
-          result_type: "",
-          keywords: listed,
-          default: "-1",
-          ignore_case,
-        }
+        lookup = Lookup { name: "", result_type: "", keywords: listed, default: "-1", ignore_case }
 
         trials.push(Trial { lookup, limits })
       }
@@ -141,19 +184,53 @@ fn inputs_near(words: [List<u8>]) -> List<List<u8>> {
   inputs
 }
 
-// Puts the lookups in a driver.
-fn program(driver: [u8], syntax: Syntax, result_type: Str, trials: [Trial]) -> List<u8> {
-  sources = trials.map(
-    trial => keywords.generate(Lookup { ..trial.lookup, result_type }, syntax, trial.limits)
-  )
-  driver
-    .replace("NAMES", trials.map(trial => trial.lookup.name).join(", "))
-    .replace("GENERATED", sources.join("\n"))
+// A name for each trial's function.
+fn Bench.names(self, prefix: Str) -> List<Text> {
+  List.filled_by(@trials.size, index => "{prefix}{index}")
 }
 
-fn grade(target: Str, exam: Exam, output: Str) {
-  (questions, answers) = (exam.questions.lines(), output.lines())
-  for index, expected in exam.answers.lines() {
+fn Bench.sources(self, names: [Text], syntax: Syntax, result_type: Str) -> Text {
+  var all = ""
+  for index, trial in @trials {
+    lookup = Lookup { ..copy trial.lookup, name: names[index], result_type }
+    all.add("{keywords.generate(lookup, syntax, trial.limits)}\n")
+  }
+
+  all
+}
+
+fn with_names(driver: [u8], names: [Text]) -> List<u8> { driver.replace("NAMES", names.join(", ")) }
+
+fn Bench.run(self, command: exec.Command, input: Str = "") -> Text {
+  exec.output(command, exec.Start { folder: @folder, input_permit: exec.any_input() }, input: input)
+}
+
+// Reads what `nm` lists. Code that's exported is a T, and code that isn't is a t. Any other letter
+// would be a table, a variable, or something that a library has to provide.
+fn check_symbols(target: Str, listing: Str, names: [Text]) {
+  var exported = List<Str>()
+  for line in listing.lines() {
+    match line.words().list() {
+      [_, "T", name, ..] => exported.push(name.cut('(').0)
+      [_, "t", _, ..] => {}
+      else => fail NotJustCode { target, symbol: line }
+    }
+  }
+
+  check_exports(target, exported, names)
+}
+
+// Each lookup is exported, and none of its helpers is.
+fn check_exports(target: Str, exported: [Str], names: [Text]) {
+  if exported.sorted().join(" ") != names.sorted().join(" ") {
+    fail WrongExports { target, exported: exported.join(" ") }
+  }
+}
+
+fn Bench.grade(self, target: Str, driver: exec.Command) {
+  output = @run(driver, @exam.questions)
+  (questions, answers) = (@exam.questions.lines(), output.lines())
+  for index, expected in @exam.answers.lines() {
     answer = answers.get(index)
     if answer != expected {
       fail WrongAnswer { target, question: questions[index], expected, answer }

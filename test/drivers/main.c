@@ -5,9 +5,9 @@
 #include <string.h>
 #include <sys/mman.h>
 
-GENERATED
-
-static int (*const lookups[])(const char *, size_t) = {NAMES};
+typedef int Lookup(const char *, size_t);
+extern Lookup NAMES;
+static Lookup *const lookups[] = {NAMES};
 
 int main(void) {
   // Each input ends where an unreadable page begins, so a read past its end is a crash.

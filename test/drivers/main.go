@@ -8,9 +8,9 @@ import (
 	"os"
 	"strconv"
 	"strings"
-)
 
-GENERATED
+	. "exam/lookups"
+)
 
 func main() {
 	lookups := []func(string) int{NAMES}

@@ -1,7 +1,7 @@
 # Reads lines of a lookup's index and an input in hex, and prints each lookup's answer.
 import sys
 
-GENERATED
+from lookups import *
 
 lookups = [NAMES]
 for line in sys.stdin:

@@ -1,7 +1,6 @@
 // Reads lines of a lookup's index and an input in hex, and prints each lookup's answer.
+use lookups::*;
 use std::io::{stdin, stdout, BufWriter, Write};
-
-GENERATED
 
 fn main() {
     let lookups: &[fn(&[u8]) -> i32] = &[NAMES];

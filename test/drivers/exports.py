@@ -1,0 +1,6 @@
+# Prints the names that `from lookups import *` brings in.
+import lookups
+
+for name in vars(lookups):
+    if not name.startswith("_"):
+        print(name)
