@@ -19,6 +19,13 @@ pub table Symbol | byte: u8 {
 pub type Word = List<Symbol> where it.size <= 5
 pub type SmallLimit = Int where 1 <= it <= 12
 
+// Drawn Words seldom have much in common. These always do, so that their tree is deep.
+pub data CrowdedWord { is_letter: [Bool; 4] }
+
+pub fn CrowdedWord.symbols(self) -> Word {
+  @is_letter.map(is_letter => if is_letter { Symbol.capital_z } else { Symbol.at_sign })
+}
+
 pub fn spell(word: Word) -> List<u8> { word.map(symbol => symbol.byte) }
 
 // Gives each word a result that only its equals share.

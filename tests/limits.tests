@@ -1,0 +1,83 @@
+// Measures the text that a caller gets, in each target, without looking at the plan behind it.
+import keywords { Keyword, Limits, Lookup, Syntax }
+import ../core/samples { CrowdedWord, SmallLimit, Word, named, vocabulary }
+import ../targets
+
+data Measure { nesting: Int = 0, comparisons: Int = 0 }
+
+// Drawn trees are seldom deeper than this, so a higher limit would seldom divide one.
+type LowLimit = Int where 1 <= it <= 4
+
+const syntaxes: List<Syntax> = [targets.c, targets.go, targets.rust, targets.python]
+const blank = ascii_set(" \t")
+
+// Returns the measure of each function in the source. Every target indents what a branch holds.
+fn measure(source: Str) -> List<Measure> {
+  var functions = List<Measure>(), open_branches = List<Int>()
+  for line in source.lines() {
+    indent = line.skip(0, blank)
+    if indent == 0 and line.contains("find") { functions.push(Measure {}) }
+    edit function = functions.last() else continue
+
+    code = line[indent..]
+    if code.starts_with("case ") or code.ends_with("=> \{") { function.comparisons += 1 }
+    function.comparisons += code.count("!=")
+    if code.cut(' ').0 is "if" | "switch" | "match" {
+      open_branches.retain(outer => outer < indent)
+      open_branches.push(indent)
+      function.nesting = max(function.nesting, open_branches.size)
+    }
+  }
+
+  functions
+}
+
+fn lookup_of(take listed: List<Keyword>, ignore_case: Bool) -> Lookup {
+  Lookup { name: "find", result_type: "int", keywords: listed, default: "0", ignore_case }
+}
+
+fn Measure.is_within(self, limits: Limits) -> Bool {
+  @nesting <= limits.max_nesting and @comparisons <= limits.max_comparisons
+}
+
+const loosest = Limits { max_nesting: Int.max_value(), max_comparisons: Int.max_value() }
+
+// Each function is within the limits, and there's just one if the whole lookup is.
+fn check_limits(lookup: Lookup, limits: Limits) {
+  for syntax in syntaxes {
+    [whole] = measure(keywords.generate(lookup, syntax, loosest)) else panic("nothing is divided")
+    functions = measure(keywords.generate(lookup, syntax, limits))
+    expect functions.all(function => function.is_within(limits))
+    expect (functions.size == 1) == whole.is_within(limits)
+  }
+}
+
+test "a function that was counted by hand gets that measure in every target" {
+  // Two lengths. Then a shared T, two cases and a byte in each, or else six bytes.
+  lookup = lookup_of(named(["GET", "PUT", "DELETE"]), each(false, true))
+  for syntax in syntaxes {
+    expect measure(keywords.generate(lookup, syntax)) == [Measure { nesting: 3, comparisons: 13 }]
+  }
+}
+
+test "every function in the text is within the limits" (
+  words: List<Word>,
+  crowded: List<CrowdedWord>,
+  ignore_case: Bool,
+  max_nesting: LowLimit,
+  max_comparisons: SmallLimit,
+) {
+  lookup =
+    lookup_of(vocabulary(words + crowded.map(word => word.symbols()), ignore_case), ignore_case)
+  check_limits(lookup, Limits { max_nesting, max_comparisons })
+
+  // With both limits, the lower one would hide a fault in the other.
+  check_limits(lookup, Limits { ..loosest, max_nesting })
+  check_limits(lookup, Limits { ..loosest, max_comparisons })
+}
+
+test "a switch on every byte, and a long word, are within the limits" {
+  words = List<List<u8>>.filled_by(256, byte => [u8(byte)]) + [List.filled(1500, u8('x'))]
+  lookup = lookup_of(words.map(word => Keyword(word, "1")), each(false, true))
+  check_limits(lookup, Limits { max_comparisons: each(1, 255, 256, 1000) })
+}
