@@ -1,0 +1,124 @@
+// Runs the text that a caller gets, in a made-up language that takes a few lines to interpret. That
+// way it can be tried on drawn lists, and watched as it reads its input.
+import keywords { Keyword, Limits, Lookup, Syntax }
+import ../core/samples { CrowdedWord, SmallLimit, Word, near_misses, plain_lookup, vocabulary }
+import ../targets
+
+// A condition is like `@2:97,65`, which is true unless the byte at 2 is one of those.
+const toy = Syntax {
+  function: "function main\n $\{body}",
+  helper: "function $\{number}\n $\{body}",
+  call: `call ${number}`,
+  answer: `return ${value}`,
+  length: "length",
+  byte: `@${position}`,
+  switch: "switch $\{subject}\n $\{cases}",
+  case: "case $\{value}\n $\{body}",
+  letter_case: "case $\{lower},$\{upper}\n $\{body}",
+  guard: "if $\{condition}\n $\{body}",
+  differs: `${subject}:${value}`,
+  letter_differs: `${subject}:${lower},${upper}`,
+  either: "|",
+}
+
+// One call of a lookup, which counts how often it has read each byte.
+type Call { lines: [Str], input: [u8], looks: List<Int> }
+
+fn Call.new(lines: [Str], input: [u8]) -> Call {
+  Call { lines, input, looks: List.filled(input.size, 0) }
+}
+
+fn Call.run(edit self, function: Str) -> Text {
+  start = @lines.find("function {function}") else panic("there's no such function")
+  var value = 0, skipped_indent: Int? = none
+  for index in start + 1..@lines.size {
+    line = @lines[index]
+    indent = line.skip(0, " ")
+    if skipped_indent is some(outer) and indent > outer { continue }
+
+    var goes_in = true
+    match line.words().list() {
+      ["switch", subject] => value = @read(subject)
+      ["case", values] => goes_in = is_among(value, values)
+      ["if", conditions] => goes_in = @any_holds(conditions)
+      ["return", "call", helper] => return @run(helper)
+      ["return", result] => return result
+      else => break
+    }
+
+    skipped_indent = if goes_in { none } else { indent }
+  }
+
+  panic("the function didn't return")
+}
+
+fn Call.any_holds(edit self, conditions: Str) -> Bool {
+  for condition in conditions.split('|') {
+    (subject, some(values)) = condition.cut(':') else panic("that's no condition")
+    if not is_among(@read(subject), values) { return true }
+  }
+
+  false
+}
+
+// A read past the end of the input panics.
+fn Call.read(edit self, subject: Str) -> Int {
+  if subject == "length" { return @input.size }
+  position = subject.strip_prefix("@")?.to_int() else panic("that's no subject")
+  @looks[position] += 1
+  @input[position]
+}
+
+fn is_among(value: Int, values: Str) -> Bool { values.split(',').has("{value}") }
+
+fn lookup_of(take listed: List<Keyword>, ignore_case: Bool) -> Lookup {
+  Lookup { name: "find", result_type: "int", keywords: listed, default: "other", ignore_case }
+}
+
+// No switch on this position can have more cases than this.
+fn different_bytes(listed: [Keyword], position: Size) -> Int {
+  Set.of(listed.filter_map(keyword => keyword.word.get(position))).size
+}
+
+test "the text agrees with a search of the list, and reads a byte again only in a divided switch" (
+  words: List<Word>,
+  crowded: List<CrowdedWord>,
+  ignore_case: Bool,
+  max_nesting: SmallLimit,
+  max_comparisons: SmallLimit,
+) {
+  listed = vocabulary(words + crowded.map(word => word.symbols()), ignore_case)
+  limits = Limits { max_nesting, max_comparisons }
+  source = keywords.generate(lookup_of(listed, ignore_case), toy, limits)
+  lines = source.lines()
+  for input in near_misses(listed) {
+    var call = Call(lines, input)
+    expected = plain_lookup(listed, input, ignore_case) else "other"
+    expect call.run("main") == expected
+    for position, looks in call.looks {
+      expect looks <= 1 or different_bytes(listed, position) > max_comparisons
+    }
+  }
+}
+
+test "a switch on every byte reads it once, until it's divided" {
+  lookup = lookup_of(List.filled_by(256, byte => Keyword([u8(byte)], "{byte}")), false)
+  (max_comparisons, looks) = each((1000, 1), (256, 1), (255, 2), (1, 256))
+  source = keywords.generate(lookup, toy, Limits { max_comparisons })
+  lines = source.lines()
+  var call = Call(lines, [255])
+  expect call.run("main") == "255" and call.looks == [looks]
+}
+
+// A template that named its subject twice, or a case that named it at all, would read it again.
+test "each target reads its input in as many places as the made-up language does" (
+  words: List<Word>,
+  ignore_case: Bool,
+  max_comparisons: SmallLimit,
+) {
+  lookup = lookup_of(vocabulary(words, ignore_case), ignore_case)
+  reads = keywords.generate(lookup, toy, Limits { max_comparisons }).count("@")
+  for syntax in [targets.c, targets.go, targets.rust, targets.python] {
+    expect keywords.generate(lookup, syntax, Limits { max_comparisons }).count("kw[") == reads
+  }
+}
