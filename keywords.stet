@@ -86,7 +86,9 @@ fn plan(keywords: [Keyword], ignore_case: Bool, limits: Limits) -> Program fails
     fits(result.entry, limits) and every helper in result.helpers { fits(helper, limits) }
   }
 
+  // So a list with no conflict gets a plan, given enough memory and stack.
   claim terminates
+  claim never panics except ["deep recursion"]
 
   division.divide(tree.build(keywords, ignore_case), limits)
 }

@@ -161,7 +161,7 @@ fn Divider.shrink_bodies(edit self, take cases: List<Case>, room: Int) -> List<C
   }
 
   var shrunk = cases, sizes = shrunk.map(case => comparisons(case.body))
-  while sizes.sum() > room {
+  while sizes.sum(size => i128(size)) > room {
     decreases sizes.sum()
     invariant @grew_from(old self) and every case in shrunk { @can_nest(case.body) }
     invariant shrunk.size == (old cases).size
@@ -188,6 +188,7 @@ fn Divider.outline(edit self, take step: Step) -> Step {
 }
 
 fn nesting(step: Step) -> Int {
+  proved require nests_within(step, Int.max_value())
   claim every levels: Int { nests_within(step, levels) == (result <= levels) }
 
   match step {
@@ -202,6 +203,7 @@ fn nesting(step: Step) -> Int {
 }
 
 fn comparisons(step: Step) -> Int {
+  proved require comparison_count(step) <= Int.max_value()
   claim result == comparison_count(step)
 
   match step {

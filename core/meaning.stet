@@ -92,6 +92,11 @@ pub spec fn nests_within(step: Step, levels: Int) -> Bool {
   }
 }
 
+pub proof fn more_levels(step: Step, fewer: Int, more: Int) {
+  about nests_within(step, fewer), nests_within(step, more)
+  claim if nests_within(step, fewer) and fewer <= more { nests_within(step, more) }
+}
+
 pub spec fn comparison_count(step: Step) -> Int {
   claim result >= 0
 

@@ -66,6 +66,7 @@ pub fn build(keywords: [Keyword], ignore_case: Bool) -> Step fails Conflict {
   vocabulary = Vocabulary { keywords, ignore_case }
   var cases = List<Case>()
   indexes = List<Size>.filled_by(keywords.size, index => index)
+  prove every index in indexes { index < keywords.size }
   groups = indexes.group_by(index => keywords[index].word.size)
   for length, group in groups {
     invariant every case in cases { calls_only_first(case.body, 0) }
@@ -217,12 +218,16 @@ fn switch_on(subject: Subject, take cases: List<Case>) -> Step {
 
 // Returns the first of the positions that leave the fewest pairs of candidates in the same case.
 fn Vocabulary.most_telling(self, candidates: [Size], positions: [Size]) -> Size {
+  proved require @can_compare(candidates, positions), positions.size > 0
   claim positions.has(result)
 
-  var best = positions[0], fewest = Int.max_value()
+  // Billions of keywords would have more pairs than an Int can count.
+  var best = positions[0], fewest = i128.max_value()
   for position in positions {
-    var seen = [0; 256], pairs = 0
-    for index in candidates {
+    var seen = [0; 256], pairs: i128 = 0
+    for at, index in candidates {
+      invariant pairs <= at * (1 << 56) and every count in seen { 0 <= count <= at }
+
       byte = @byte(index, position)
       pairs += seen[byte]
       seen[byte] += 1
@@ -237,6 +242,7 @@ fn Vocabulary.most_telling(self, candidates: [Size], positions: [Size]) -> Size 
 
 // Returns the result of candidates that nothing tells apart.
 fn Vocabulary.shared_result(self, candidates: [Size]) -> Text fails Conflict {
+  proved require @can_compare(candidates, [])
   claim if succeeds {
     every index in candidates { index < @keywords.size and @keywords[index].result == result }
   }
