@@ -3,10 +3,12 @@
 
 pub module
 
+must only panic explicitly
+
 import ./core/division { fits }
 import ./core/meaning { program_outcome }
 import ./core/steps { Program }
-import ./core/tree { is_conflict, same_word }
+import ./core/tree { is_conflict, is_consistent, same_word }
 import ./source/printing { Printer }
 import ./source/syntax as syntaxes
 import ./source/template
@@ -33,6 +35,19 @@ pub data Lookup {
 // Returns the source of the function, after that of any helpers that it needs to fit the limits.
 pub fn generate(lookup: Lookup, syntax: Syntax, limits: Limits = Limits {}) -> Text
     fails Conflict | BadTemplate {
+  // With a syntax that's accepted, a list is refused exactly when it has a conflict.
+  claim if syntaxes.read_templates(syntax) succeeds {
+    succeeds == is_consistent(lookup.keywords, lookup.ignore_case)
+  }
+
+  claim if fails Conflict(conflict) {
+    is_conflict(lookup.keywords, conflict.first, conflict.second, lookup.ignore_case)
+  }
+
+  // So every other list gets a function, given enough memory and stack.
+  claim terminates
+  claim never panics except ["deep recursion"]
+
   printer = Printer {
     templates: syntaxes.read_templates(syntax),
     name: lookup.name,
@@ -75,18 +90,13 @@ fn plan(keywords: [Keyword], ignore_case: Bool, limits: Limits) -> Program fails
     is_conflict(keywords, conflict.first, conflict.second, ignore_case)
   }
 
-  claim if succeeds {
-    every first in 0..keywords.size {
-      every second in 0..keywords.size { not is_conflict(keywords, first, second, ignore_case) }
-    }
-  }
+  claim if succeeds { is_consistent(keywords, ignore_case) }
 
   // Every function is within the limits.
   claim if succeeds {
     fits(result.entry, limits) and every helper in result.helpers { fits(helper, limits) }
   }
 
-  // So a list with no conflict gets a plan, given enough memory and stack.
   claim terminates
   claim never panics except ["deep recursion"]
 

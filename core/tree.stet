@@ -39,6 +39,12 @@ pub spec fn is_conflict(keywords: [Keyword], first: Int, second: Int, ignore_cas
     and keywords[first].result != keywords[second].result
 }
 
+pub spec fn is_consistent(keywords: [Keyword], ignore_case: Bool) -> Bool {
+  every first in 0..keywords.size {
+    every second in 0..keywords.size { not is_conflict(keywords, first, second, ignore_case) }
+  }
+}
+
 // Whether the step gives this run's input the result of every keyword that it counts as equal to,
 // and the default if there's none.
 pub spec fn recognizes(step: Step, keywords: [Keyword], ignore_case: Bool, run: Run) -> Bool {
@@ -189,7 +195,7 @@ fn Vocabulary.split(self, candidates: [Size], telling: [Size]) -> Step fails Con
 }
 
 // Returns a keyword's byte, in lower case if case is ignored.
-fn Vocabulary.byte(self, index: Size, position: Size) -> u8 {
+inline fn Vocabulary.byte(self, index: Size, position: Size) -> u8 {
   byte = @keywords[index].word[position]
   if @ignore_case { byte.lower_ascii() } else { byte }
 }

@@ -123,10 +123,13 @@ fn Printer.case(self, edit writer: Writer, subject: Subject, case: Case) {
 
 // Fills a slot that's one side of a comparison.
 fn Printer.operand(self, edit writer: Writer, slot: Slot, subject: Subject, pattern: Pattern) {
+  proved require slot is :subject
+    or if pattern is :exactly(_) { slot is :value } else { slot is :lower | :upper }
+
   match (slot, pattern) {
     (:subject, _) => @subject(edit writer, subject)
     (:value, :exactly(value)) => {
-      if subject is :length { writer.add("{value}") } else { @byte(edit writer, u8(value)) }
+      if subject is :length { writer.add("{value}") } else { @byte(edit writer, value) }
     }
     (:lower, :either_case(letter)) => @byte(edit writer, letter)
     (:upper, :either_case(letter)) => @byte(edit writer, letter.upper_ascii())
@@ -141,10 +144,12 @@ fn Printer.subject(self, edit writer: Writer, subject: Subject) {
   }
 }
 
-fn Printer.byte(self, edit writer: Writer, byte: u8) {
-  if @templates.character is some(template) and plain_characters.has(byte) {
+fn Printer.byte(self, edit writer: Writer, value: Int) {
+  if @templates.character is some(template)
+      and u8.of(value) is some(byte)
+      and plain_characters.has(byte) {
     writer.expand(template, (edit out, _) => out.add("{Char(byte)}"))
   } else {
-    writer.add("{byte}")
+    writer.add("{value}")
   }
 }

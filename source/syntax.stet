@@ -39,23 +39,27 @@ pub data Syntax {
 }
 
 // A Syntax whose templates have been read and checked.
-pub data Templates {
-  file: Template,
-  function: Template,
-  helper: Template,
-  call: Template,
-  answer: Template,
-  length: Template,
-  byte: Template,
-  character: Template?,
-  switch: Template,
-  case: Template,
-  letter_case: Template,
-  guard: Template,
-  differs: Template,
-  letter_differs: Template,
-  either: Template,
+pub type Templates {
+  pub readonly file: Template,
+  pub readonly function: Template,
+  pub readonly helper: Template,
+  pub readonly call: Template,
+  pub readonly answer: Template,
+  pub readonly length: Template,
+  pub readonly byte: Template,
+  pub readonly character: Template?,
+  pub readonly switch: Template,
+  pub readonly case: Template,
+  pub readonly letter_case: Template,
+  pub readonly guard: Template,
+  pub readonly differs: Template,
+  pub readonly letter_differs: Template,
+  pub readonly either: Template,
 }
+  // The printer has a value for a number, and the two cases of a letter, but never both.
+  claim @case.uses_only([:subject, :value, :body]) and @differs.uses_only([:subject, :value])
+  claim @letter_case.uses_only([:subject, :lower, :upper, :body])
+    and @letter_differs.uses_only([:subject, :lower, :upper])
 
 pub fn read_templates(syntax: Syntax) -> Templates fails BadTemplate {
   // Each case has to name the subject if the switch doesn't.

@@ -19,6 +19,11 @@ pub type Slot =
 type Piece = literal(Text) | line_break | slot(Slot, Text)
 
 pub type Template { pieces: List<Piece> }
+  claim every piece in @pieces { has_ascii_indent(piece) }
+
+spec fn has_ascii_indent(piece: Piece) -> Bool {
+  if piece is :slot(_, indent) { indent.is_ascii() } else { true }
+}
 
 pub type TemplateProblem = unknown(Text) | lacks(Text) | unclosed
 
@@ -38,6 +43,8 @@ BadTemplate is Shown {
 // Reads a template, in which `$${` stands for a plain `${`. The field is only for a failure.
 pub fn parse(field: Str, text: Str, required: [Slot], optional: [Slot] = []) -> Template
     fails BadTemplate {
+  claim if succeeds { result.uses_only(required + optional) }
+
   var pieces = List<Piece>()
   for line in text.split('\n') {
     if not pieces.is_empty() { pieces.push(:line_break) }
@@ -54,6 +61,12 @@ pub fn parse(field: Str, text: Str, required: [Slot], optional: [Slot] = []) -> 
 
 pub fn Template.has(self, slot: Slot) -> Bool {
   @pieces.any(piece => piece is :slot(used, _) and used == slot)
+}
+
+pub spec fn Template.uses_only(self, allowed: [Slot]) -> Bool {
+  every piece in @pieces {
+    if piece is :slot(used, _) { allowed.has(used) }
+  }
 }
 
 const blank = ascii_set(" \t")
@@ -82,6 +95,8 @@ fn parse_line(field: Str, line: Str, allowed: [Slot]) -> List<Piece> fails BadTe
 }
 
 pub type Writer { pub readonly text: Text, indent: Text }
+  // So it can be cut at any byte.
+  claim @indent.is_ascii()
 
 pub fn Writer.new() -> Writer { Writer { text: "", indent: "" } }
 
@@ -105,8 +120,10 @@ pub fn Writer.expand(edit self, template: Template, fill: fn(edit Writer, Slot))
         outer = @indent.size
         @indent.add(indent)
         fill(edit self, slot)
-        @indent.truncate(outer)
+        @unindent(outer)
       }
     }
   }
 }
+
+fn Writer.unindent(edit self, size: Size) { @indent.truncate(size) }
