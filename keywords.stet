@@ -6,6 +6,7 @@ pub module
 must only panic explicitly
 
 import ./core/division { fits }
+import ./core/looks { looks_only_once, switches_within }
 import ./core/meaning { program_outcome }
 import ./core/steps { Program }
 import ./core/tree { is_conflict, is_consistent, same_word }
@@ -96,6 +97,14 @@ fn plan(keywords: [Keyword], ignore_case: Bool, limits: Limits) -> Program fails
   claim if succeeds {
     fits(result.entry, limits) and every helper in result.helpers { fits(helper, limits) }
   }
+
+  // No byte is looked at twice, unless a switch on it has too many cases for one function. That
+  // never happens if a function may have a case for every byte.
+  claim if succeeds and tree.build(keywords, ignore_case) returns undivided {
+    if switches_within(undivided, limits.max_comparisons) { looks_only_once(result) }
+  }
+
+  claim if succeeds and limits.max_comparisons >= 256 { looks_only_once(result) }
 
   claim terminates
   claim never panics except ["deep recursion"]

@@ -1,6 +1,7 @@
 // Divides a tree of steps among functions that each fit the caller's limits.
 part division_proofs
 
+import ./looks { Watch, is_watched, looks, switches_within, watch_on }
 import ./meaning {
   Run, calls_only_first, can_read, comparison_count, nests_within, outcome, passes, program_outcome,
   run_on, selects,
@@ -35,10 +36,28 @@ pub fn divide(tree: Step, limits: Limits) -> Program {
     undivided is :fault or program_outcome(result, input) == undivided
   }
 
+  // Unless a switch is divided, no byte is looked at more often than it was.
+  claim if switches_within(tree, limits.max_comparisons) {
+    every input: List<u8> {
+      every position in 0..input.size {
+        watch = watch_on(result.helpers, input, position)
+        looks(result.entry, watch) <= looks(tree, watch)
+      }
+    }
+  }
+
   var divider = Divider { limits }
   entry = divider.fit(tree)
   prove every input: List<u8> { is_run_of(divider.helpers, run_on(divider.helpers, input)) } by {
     runs_agree(divider.helpers, input)
+  }
+
+  prove every input: List<u8> {
+    every position in 0..input.size {
+      is_watch_of(divider.helpers, watch_on(divider.helpers, input, position))
+    }
+  } by {
+    watches_agree(divider.helpers, input, position)
   }
 
   Program { helpers: divider.helpers, entry }
@@ -53,6 +72,8 @@ fn Divider.fit(edit self, step: Step) -> Step {
     if is_run_of(@helpers, run) { stands_for(result, step, run) }
   }
 
+  claim if switches_within(step, @limits.max_comparisons) { @looks_no_more(result, step) }
+
   match step {
     :found(_) | :missing | :call(_) => step
     :check(tests, next) => @fit_tests(tests, @fit(next))
@@ -65,6 +86,10 @@ fn Divider.fit(edit self, step: Step) -> Step {
           if is_run_of(@helpers, run) {
             every index, each in fitted { stands_for(each.body, cases[index].body, run) }
           }
+        }
+
+        invariant if switches_within(step, @limits.max_comparisons) {
+          every index, each in fitted { @looks_no_more(each.body, cases[index].body) }
         }
 
         body = @fit(case.body)
@@ -91,6 +116,8 @@ fn Divider.fit_tests(edit self, tests: [Test], take next: Step) -> Step {
     }
   }
 
+  claim @looks_no_more(result, :check(tests, old next))
+
   var rest = next, end = tests.size
   while end > 0 {
     // The chain so far does the work of the tests from `end` on.
@@ -99,6 +126,8 @@ fn Divider.fit_tests(edit self, tests: [Test], take next: Step) -> Step {
         outcome(rest, run) == outcome(:check(tests[end..], old next), run)
       }
     }
+
+    invariant @looks_no_more(rest, :check(tests[end..], old next))
 
     start = max(0, end - @limits.max_comparisons)
     after = @leave_room(end - start, rest)
@@ -119,12 +148,22 @@ fn Divider.fit_cases(edit self, subject: Subject, cases: [Case], take otherwise:
     }
   }
 
+  claim if subject is :length or cases.size <= @limits.max_comparisons {
+    @looks_no_more(result, :switch(subject, cases, old otherwise))
+  }
+
   var rest = otherwise, end = cases.size
   while end > 0 {
     invariant every run: Run {
       if is_run_of(@helpers, run) and can_read(subject, run.input) {
         outcome(rest, run) == outcome(:switch(subject, cases[end..], old otherwise), run)
       }
+    }
+
+    invariant if end == cases.size { rest == old otherwise }
+    invariant if cases.size <= @limits.max_comparisons { end == 0 or end == cases.size }
+    invariant if subject is :length or cases.size <= @limits.max_comparisons {
+      @looks_no_more(rest, :switch(subject, cases[end..], old otherwise))
     }
 
     start = max(0, end - @limits.max_comparisons)
@@ -147,6 +186,8 @@ fn Divider.leave_room(edit self, needed: Int, take step: Step) -> Step {
     if is_run_of(@helpers, run) { outcome(result, run) == outcome(old step, run) }
   }
 
+  claim @looks_no_more(result, old step)
+
   if comparisons(step) > @limits.max_comparisons - needed { @outline(step) } else { step }
 }
 
@@ -158,6 +199,10 @@ fn Divider.shrink_bodies(edit self, take cases: List<Case>, room: Int) -> List<C
   claim result.size == (old cases).size and result.sum(case => comparison_count(case.body)) <= room
   claim every run: Run {
     if is_run_of(@helpers, run) { same_cases(result, old cases, run) }
+  }
+
+  claim every at, case in result {
+    case.label == (old cases)[at].label and @looks_no_more(case.body, (old cases)[at].body)
   }
 
   var shrunk = cases, sizes = shrunk.map(case => comparisons(case.body))
@@ -182,6 +227,8 @@ fn Divider.outline(edit self, take step: Step) -> Step {
   claim every run: Run {
     if is_run_of(@helpers, run) { outcome(result, run) == outcome(old step, run) }
   }
+
+  claim @looks_no_more(result, old step)
 
   @helpers.push(step)
   :call(@helpers.size - 1)

@@ -68,3 +68,49 @@ proof fn runs_agree(helpers: [Step], input: [u8]) {
     }
   }
 }
+
+// Whether the watch has how often these helpers really look. It may have more helpers after them.
+spec fn is_watch_of(helpers: [Step], watch: Watch) -> Bool {
+  helpers.size <= watch.by_helpers.size
+    and every index, helper in helpers { watch.by_helpers[index] == looks(helper, watch) }
+}
+
+spec fn Divider.looks_no_more(self, step: Step, original: Step) -> Bool {
+  every watch: Watch {
+    if is_watch_of(@helpers, watch) { looks(step, watch) <= looks(original, watch) }
+  }
+}
+
+// A step's looks don't depend on the helpers that it doesn't call.
+proof fn looks_ignore_later_helpers(step: Step, count: Int, a: Watch, b: Watch) {
+  require calls_only_first(step, count), a.input == b.input, a.position == b.position
+  require count <= a.by_helpers.size,
+    count <= b.by_helpers.size,
+    every index in 0..count { a.by_helpers[index] == b.by_helpers[index] }
+  claim looks(step, a) == looks(step, b)
+
+  match step {
+    :found(_) | :missing | :call(_) => {}
+    :check(_, next) => looks_ignore_later_helpers(next, count, a, b)
+    :switch(_, cases, otherwise) => {
+      looks_ignore_later_helpers(otherwise, count, a, b)
+      prove every case in cases { looks(case.body, a) == looks(case.body, b) } by {
+        looks_ignore_later_helpers(case.body, count, a, b)
+      }
+    }
+  }
+}
+
+proof fn watches_agree(helpers: [Step], input: [u8], position: Int) {
+  require every index, helper in helpers { calls_only_first(helper, index) }
+  claim is_watch_of(helpers, watch_on(helpers, input, position))
+
+  if helpers.size > 0 {
+    earlier = helpers[..helpers.size - 1]
+    watches_agree(earlier, input, position)
+    (before, after) = (watch_on(earlier, input, position), watch_on(helpers, input, position))
+    prove every index, helper in helpers { looks(helper, before) == looks(helper, after) } by {
+      looks_ignore_later_helpers(helper, index, before, after)
+    }
+  }
+}

@@ -1,6 +1,7 @@
 // Decides which branches recognize a list of keywords.
 part tree_proofs
 
+import ./looks { Watch, is_watched, looks, switches_within }
 import ./meaning { Run, Outcome, accepts, calls_only_first, can_read, outcome, passes, selects }
 import ./steps { Case, Pattern, Step, Subject, Test }
 
@@ -63,6 +64,11 @@ pub fn build(keywords: [Keyword], ignore_case: Bool) -> Step fails Conflict {
   }
 
   claim if succeeds { calls_only_first(result, 0) }
+  claim if succeeds { switches_within(result, 256) }
+  claim if succeeds {
+    every watch: Watch { looks(result, watch) <= 1 }
+  }
+
   claim if fails conflict {
     is_conflict(keywords, conflict.first, conflict.second, ignore_case)
   }
@@ -75,6 +81,7 @@ pub fn build(keywords: [Keyword], ignore_case: Bool) -> Step fails Conflict {
   prove every index in indexes { index < keywords.size }
   groups = indexes.group_by(index => keywords[index].word.size)
   for length, group in groups {
+    invariant every case in cases { reads_once(case.body) }
     invariant every case in cases { calls_only_first(case.body, 0) }
     invariant every case in cases {
       every run: Run {
@@ -100,6 +107,10 @@ pub fn build(keywords: [Keyword], ignore_case: Bool) -> Step fails Conflict {
       vocabulary.all_positions(body, group, positions, run)
     }
 
+    prove every watch: Watch { times_in(positions, watch) <= 1 } by {
+      counts_once(positions, watch)
+    }
+
     cases.push(Case { label: :exactly(length), body })
   }
 
@@ -117,11 +128,17 @@ fn Vocabulary.separate(self, candidates: [Size], unread: [Size]) -> Step fails C
   }
 
   claim if succeeds { calls_only_first(result, 0) }
+  claim if succeeds { reads_only(result, unread) }
   claim if fails conflict { @clash(conflict, candidates, unread) }
 
   // A byte that every candidate has is tested once here, and not again in each case below.
   var tests = List<Test>(), telling = List<Size>()
-  for position in unread {
+  for at, position in unread {
+    invariant every watch: Watch {
+      tests.count(test => test.position == watch.position) + times_in(telling, watch)
+        == times_in(unread[..at], watch)
+    }
+
     byte = @byte(candidates[0], position)
     if candidates.all(index => @byte(index, position) == byte) {
       tests.push(Test { position, expected: @pattern(byte) })
@@ -153,6 +170,7 @@ fn Vocabulary.split(self, candidates: [Size], telling: [Size]) -> Step fails Con
   }
 
   claim if succeeds { calls_only_first(result, 0) }
+  claim if succeeds { reads_only(result, telling) }
   claim if fails conflict { @clash(conflict, candidates, telling) }
 
   best = @most_telling(candidates, telling)
@@ -160,7 +178,10 @@ fn Vocabulary.split(self, candidates: [Size], telling: [Size]) -> Step fails Con
 
   var cases = List<Case>()
   groups = candidates.group_by(index => @byte(index, best))
+  proof pigeonhole_in_range(groups.keys(), byte => Int(byte), 0, 256)
   for byte, group in groups {
+    invariant cases.size + _rest.size() == groups.size
+    invariant every case in cases { reads_only(case.body, unread) }
     invariant every case in cases { calls_only_first(case.body, 0) }
     invariant every case in cases {
       every run: Run {
@@ -208,6 +229,19 @@ fn Vocabulary.pattern(self, byte: u8) -> Pattern {
 fn switch_on(subject: Subject, take cases: List<Case>) -> Step {
   claim if every case in old cases { calls_only_first(case.body, 0) } {
     calls_only_first(result, 0)
+  }
+
+  claim if (subject is :length or (old cases).size <= 256)
+      and every case in old cases { switches_within(case.body, 256) } {
+    switches_within(result, 256)
+  }
+
+  claim every watch: Watch {
+    looks_in_a_case(
+      looks(result, watch) - if is_watched(subject, watch) { 1 } else { 0 },
+      old cases,
+      watch,
+    )
   }
 
   claim every run: Run {

@@ -63,6 +63,32 @@ spec fn picks_a_case(picked: Outcome, subject: Subject, cases: [Case], run: Run)
   }) or (picked is :default and every case in cases { not selects(case.label, subject, run.input) })
 }
 
+spec fn times_in(positions: [Size], watch: Watch) -> Int {
+  positions.count(position => position == watch.position)
+}
+
+// Whether the step looks at no byte more often than it's listed, in switches that a byte can fill.
+spec fn reads_only(step: Step, positions: [Size]) -> Bool {
+  switches_within(step, 256)
+    and every watch: Watch { looks(step, watch) <= times_in(positions, watch) }
+}
+
+spec fn reads_once(step: Step) -> Bool {
+  switches_within(step, 256) and every watch: Watch { looks(step, watch) <= 1 }
+}
+
+// Whether that's how often one of the cases looks, or there are no looks.
+spec fn looks_in_a_case(count: Int, cases: [Case], watch: Watch) -> Bool {
+  count == 0 or any case in cases { count == looks(case.body, watch) }
+}
+
+proof fn counts_once(positions: [Size], watch: Watch) {
+  require every at, position in positions { position == at }
+  claim times_in(positions, watch) == if 0 <= watch.position < positions.size { 1 } else { 0 }
+
+  if positions.size > 0 { counts_once(positions[..positions.size - 1], watch) }
+}
+
 proof fn Vocabulary.all_positions(self, step: Step, group: [Size], positions: [Size], run: Run) {
   require positions.size == run.input.size, every at, position in positions { position == at }
   require every index in group {

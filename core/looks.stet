@@ -1,0 +1,63 @@
+// How often the generated code looks at one byte, for the claims. None of this is compiled.
+import ./meaning { selects }
+import ./steps { Program, Step, Subject }
+
+// One call of the generated function, the position that's being watched, and how often each helper
+// looks at it.
+pub spec data Watch { input: List<u8>, position: Int, by_helpers: List<Int> }
+
+pub spec fn is_watched(subject: Subject, watch: Watch) -> Bool {
+  subject is :byte(position) and position == watch.position
+}
+
+// A switch looks at its subject once. A failed test counts as if the code had gone on past it, so
+// this may be too high, but is never too low.
+pub spec fn looks(step: Step, watch: Watch) -> Int {
+  match step {
+    :found(_) | :missing => 0
+    :call(index) => if index < watch.by_helpers.size { watch.by_helpers[index] } else { 0 }
+    :check(tests, next) => tests.count(test => test.position == watch.position) + looks(next, watch)
+    :switch(subject, cases, otherwise) => {
+      here = if is_watched(subject, watch) { 1 } else { 0 }
+      match cases.find_where(case => selects(case.label, subject, watch.input)) {
+        some(at) => here + looks(cases[at].body, watch)
+        none => here + looks(otherwise, watch)
+      }
+    }
+  }
+}
+
+// Works out how often each helper looks, from the first to the last.
+pub spec fn watch_on(helpers: [Step], input: [u8], position: Int) -> Watch {
+  claim result.input == input and result.position == position
+  claim result.by_helpers.size == helpers.size
+
+  last = helpers.last() else return Watch { input, position, by_helpers: [] }
+  earlier = watch_on(helpers[..helpers.size - 1], input, position)
+  Watch { input, position, by_helpers: earlier.by_helpers + [looks(last, earlier)] }
+}
+
+// Whether no call of the generated function looks at any byte twice, even by way of its helpers.
+pub spec fn looks_only_once(program: Program) -> Bool {
+  every input: List<u8> {
+    every position in 0..input.size {
+      looks(program.entry, watch_on(program.helpers, input, position)) <= 1
+    }
+  }
+}
+
+// Whether no switch on a byte has more than that many cases.
+pub spec fn switches_within(step: Step, width: Int) -> Bool {
+  match step {
+    :found(_) | :missing | :call(_) => true
+    :check(_, next) => switches_within(next, width)
+    :switch(subject, cases, otherwise) => (subject is :length or cases.size <= width)
+      and switches_within(otherwise, width)
+      and every case in cases { switches_within(case.body, width) }
+  }
+}
+
+pub proof fn more_width(step: Step, narrow: Int, wide: Int) {
+  about switches_within(step, narrow), switches_within(step, wide)
+  claim if switches_within(step, narrow) and narrow <= wide { switches_within(step, wide) }
+}
