@@ -7,7 +7,7 @@ must only panic explicitly
 
 import ./core/division { fits }
 import ./core/looks { looks_only_once, switches_within }
-import ./core/meaning { program_outcome }
+import ./core/meaning { is_well_formed, program_outcome }
 import ./core/steps { Program }
 import ./core/tree { is_conflict, is_consistent, same_word }
 import ./source/printing { Printer }
@@ -96,6 +96,11 @@ fn plan(keywords: [Keyword], ignore_case: Bool, limits: Limits) -> Program fails
   // Every function is within the limits.
   claim if succeeds {
     fits(result.entry, limits) and every helper in result.helpers { fits(helper, limits) }
+  }
+
+  // No `if` or switch is empty, and no switch has two cases for one value.
+  claim if succeeds {
+    is_well_formed(result.entry) and every helper in result.helpers { is_well_formed(helper) }
   }
 
   // No byte is looked at twice, unless a switch on it has too many cases for one function. That

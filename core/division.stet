@@ -3,8 +3,8 @@ part division_proofs
 
 import ./looks { Watch, is_watched, looks, switches_within, watch_on }
 import ./meaning {
-  Run, calls_only_first, can_read, comparison_count, nests_within, outcome, passes, program_outcome,
-  run_on, selects,
+  Run, are_distinct, calls_only_first, can_read, comparison_count, is_well_formed, nests_within,
+  outcome, passes, program_outcome, run_on, selects,
 }
 import ./steps { Case, Program, Step, Subject, Test }
 
@@ -20,7 +20,7 @@ pub data Limits {
 
 type Divider { limits: Limits, helpers: List<Step> = [] }
   claim every index, helper in @helpers {
-    fits(helper, @limits) and calls_only_first(helper, index)
+    fits(helper, @limits) and calls_only_first(helper, index) and is_well_formed(helper)
   }
 
 // Whether the step can be the whole of one function.
@@ -29,7 +29,8 @@ pub spec fn fits(step: Step, limits: Limits) -> Bool {
 }
 
 pub fn divide(tree: Step, limits: Limits) -> Program {
-  proved require calls_only_first(tree, 0)
+  proved require calls_only_first(tree, 0), is_well_formed(tree)
+  claim is_well_formed(result.entry) and every helper in result.helpers { is_well_formed(helper) }
   claim fits(result.entry, limits) and every helper in result.helpers { fits(helper, limits) }
   claim every input: List<u8> {
     undivided = outcome(tree, run_on(result.helpers, input))
@@ -66,7 +67,7 @@ pub fn divide(tree: Step, limits: Limits) -> Program {
 // Returns a step that does the same and fits in one function. It works from the leaves up, so that
 // each helper takes as much of the tree as it can.
 fn Divider.fit(edit self, step: Step) -> Step {
-  proved require calls_only_first(step, 0)
+  proved require calls_only_first(step, 0), is_well_formed(step)
   claim @grew_from(old self) and @can_use(result)
   claim every run: Run {
     if is_run_of(@helpers, run) { stands_for(result, step, run) }
@@ -141,6 +142,7 @@ fn Divider.fit_tests(edit self, tests: [Test], take next: Step) -> Step {
 // So do too many cases. Each switch goes on to the next if none of its own cases match.
 fn Divider.fit_cases(edit self, subject: Subject, cases: [Case], take otherwise: Step) -> Step {
   proved require @can_use(otherwise), every case in cases { @can_nest(case.body) }
+  proved require are_distinct(cases)
   claim @grew_from(old self) and @can_use(result)
   claim every run: Run {
     if is_run_of(@helpers, run) and can_read(subject, run.input) {

@@ -10,7 +10,7 @@ spec fn Divider.grew_from(self, before: Divider) -> Bool {
 
 // Whether the step could be the next function.
 spec fn Divider.can_use(self, step: Step) -> Bool {
-  fits(step, @limits) and calls_only_first(step, @helpers.size)
+  fits(step, @limits) and calls_only_first(step, @helpers.size) and is_well_formed(step)
 }
 
 // Whether it's also shallow enough to be the body of a case.

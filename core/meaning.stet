@@ -81,6 +81,33 @@ pub proof fn more_helpers(step: Step, fewer: Int, more: Int) {
   claim if calls_only_first(step, fewer) and fewer <= more { calls_only_first(step, more) }
 }
 
+// Whether a compiler would take the step: no branch is empty, and no value matches two cases.
+pub spec fn is_well_formed(step: Step) -> Bool {
+  match step {
+    :found(_) | :missing | :call(_) => true
+    :check(tests, next) => tests.size > 0 and is_well_formed(next)
+    :switch(_, cases, otherwise) => cases.size > 0
+      and are_distinct(cases)
+      and is_well_formed(otherwise)
+      and every case in cases { is_well_formed(case.body) }
+  }
+}
+
+pub spec fn are_distinct(cases: [Case]) -> Bool {
+  every first in 0..cases.size {
+    every second in 0..cases.size {
+      first == second or not overlap(cases[first].label, cases[second].label)
+    }
+  }
+}
+
+spec fn overlap(a: Pattern, b: Pattern) -> Bool {
+  match b {
+    :exactly(value) => accepts(a, value)
+    :either_case(letter) => accepts(a, letter) or accepts(a, letter - 32)
+  }
+}
+
 // Whether the step has at most that many branches inside one another.
 pub spec fn nests_within(step: Step, levels: Int) -> Bool {
   match step {

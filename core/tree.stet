@@ -2,7 +2,10 @@
 part tree_proofs
 
 import ./looks { Watch, is_watched, looks, switches_within }
-import ./meaning { Run, Outcome, accepts, calls_only_first, can_read, outcome, passes, selects }
+import ./meaning {
+  Run, Outcome, accepts, are_distinct, calls_only_first, can_read, is_well_formed, outcome, passes,
+  selects,
+}
 import ./steps { Case, Pattern, Step, Subject, Test }
 
 // A string to recognize, and the expression in the target's language that it stands for.
@@ -63,7 +66,7 @@ pub fn build(keywords: [Keyword], ignore_case: Bool) -> Step fails Conflict {
     every run: Run { recognizes(result, keywords, ignore_case, run) }
   }
 
-  claim if succeeds { calls_only_first(result, 0) }
+  claim if succeeds { calls_only_first(result, 0) and is_well_formed(result) }
   claim if succeeds { switches_within(result, 256) }
   claim if succeeds {
     every watch: Watch { looks(result, watch) <= 1 }
@@ -82,7 +85,10 @@ pub fn build(keywords: [Keyword], ignore_case: Bool) -> Step fails Conflict {
   groups = indexes.group_by(index => keywords[index].word.size)
   for length, group in groups {
     invariant every case in cases { reads_once(case.body) }
-    invariant every case in cases { calls_only_first(case.body, 0) }
+    invariant cases.size + _rest.size() == groups.size
+    invariant every case in cases { case.label is :exactly(done) and not _rest.has(done) }
+    invariant every case in cases { calls_only_first(case.body, 0) and is_well_formed(case.body) }
+    invariant are_distinct(cases)
     invariant every case in cases {
       every run: Run {
         if selects(case.label, :length, run.input) {
@@ -127,7 +133,7 @@ fn Vocabulary.separate(self, candidates: [Size], unread: [Size]) -> Step fails C
     every run: Run { @decides(result, candidates, unread, run) }
   }
 
-  claim if succeeds { calls_only_first(result, 0) }
+  claim if succeeds { calls_only_first(result, 0) and is_well_formed(result) }
   claim if succeeds { reads_only(result, unread) }
   claim if fails conflict { @clash(conflict, candidates, unread) }
 
@@ -169,7 +175,7 @@ fn Vocabulary.split(self, candidates: [Size], telling: [Size]) -> Step fails Con
     every run: Run { @decides(result, candidates, telling, run) }
   }
 
-  claim if succeeds { calls_only_first(result, 0) }
+  claim if succeeds { calls_only_first(result, 0) and is_well_formed(result) }
   claim if succeeds { reads_only(result, telling) }
   claim if fails conflict { @clash(conflict, candidates, telling) }
 
@@ -182,7 +188,13 @@ fn Vocabulary.split(self, candidates: [Size], telling: [Size]) -> Step fails Con
   for byte, group in groups {
     invariant cases.size + _rest.size() == groups.size
     invariant every case in cases { reads_only(case.body, unread) }
-    invariant every case in cases { calls_only_first(case.body, 0) }
+    invariant every case in cases {
+      any done, _ in groups { not _rest.has(done) and case.label == @pattern(done) }
+    }
+
+    invariant every key, _ in groups { not @ignore_case or key is not 'A'..='Z' }
+    invariant every case in cases { calls_only_first(case.body, 0) and is_well_formed(case.body) }
+    invariant are_distinct(cases)
     invariant every case in cases {
       every run: Run {
         if selects(case.label, :byte(best), run.input) {
@@ -234,6 +246,12 @@ fn switch_on(subject: Subject, take cases: List<Case>) -> Step {
   claim if (subject is :length or (old cases).size <= 256)
       and every case in old cases { switches_within(case.body, 256) } {
     switches_within(result, 256)
+  }
+
+  claim if (old cases).size > 0
+      and are_distinct(old cases)
+      and every case in old cases { is_well_formed(case.body) } {
+    is_well_formed(result)
   }
 
   claim every watch: Watch {
