@@ -98,6 +98,11 @@ fn plan(keywords: [Keyword], ignore_case: Bool, limits: Limits) -> Program fails
     fits(result.entry, limits) and every helper in result.helpers { fits(helper, limits) }
   }
 
+  // A function that fits the limits isn't divided.
+  claim if succeeds and tree.build(keywords, ignore_case) returns undivided {
+    if fits(undivided, limits) { result.entry == undivided and result.helpers.is_empty() }
+  }
+
   // No `if` or switch is empty, and no switch has two cases for one value.
   claim if succeeds {
     is_well_formed(result.entry) and every helper in result.helpers { is_well_formed(helper) }

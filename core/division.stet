@@ -37,6 +37,8 @@ pub fn divide(tree: Step, limits: Limits) -> Program {
     undivided is :fault or program_outcome(result, input) == undivided
   }
 
+  claim if fits(tree, limits) { result.entry == tree and result.helpers.is_empty() }
+
   // Unless a switch is divided, no byte is looked at more often than it was.
   claim if switches_within(tree, limits.max_comparisons) {
     every input: List<u8> {
@@ -74,6 +76,7 @@ fn Divider.fit(edit self, step: Step) -> Step {
   }
 
   claim if switches_within(step, @limits.max_comparisons) { @looks_no_more(result, step) }
+  claim if fits(step, @limits) { result == step and @helpers.size == old @helpers.size }
 
   match step {
     :found(_) | :missing | :call(_) => step
@@ -91,6 +94,10 @@ fn Divider.fit(edit self, step: Step) -> Step {
 
         invariant if switches_within(step, @limits.max_comparisons) {
           every index, each in fitted { @looks_no_more(each.body, cases[index].body) }
+        }
+
+        invariant if fits(step, @limits) {
+          fitted == cases[..at] and @helpers.size == old @helpers.size
         }
 
         body = @fit(case.body)
@@ -118,6 +125,9 @@ fn Divider.fit_tests(edit self, tests: [Test], take next: Step) -> Step {
   }
 
   claim @looks_no_more(result, :check(tests, old next))
+  claim if tests.size > 0 and tests.size + comparison_count(old next) <= @limits.max_comparisons {
+    result == :check(tests, old next) and @helpers.size == old @helpers.size
+  }
 
   var rest = next, end = tests.size
   while end > 0 {
@@ -129,6 +139,14 @@ fn Divider.fit_tests(edit self, tests: [Test], take next: Step) -> Step {
     }
 
     invariant @looks_no_more(rest, :check(tests[end..], old next))
+    invariant if tests.size + comparison_count(old next) <= @limits.max_comparisons {
+      @helpers.size == old @helpers.size
+        and if end == tests.size {
+          rest == old next
+        } else {
+          end == 0 and rest == :check(tests, old next)
+        }
+    }
 
     start = max(0, end - @limits.max_comparisons)
     after = @leave_room(end - start, rest)
@@ -154,6 +172,11 @@ fn Divider.fit_cases(edit self, subject: Subject, cases: [Case], take otherwise:
     @looks_no_more(result, :switch(subject, cases, old otherwise))
   }
 
+  spec whole = Step.switch(subject, cases, old otherwise)
+  claim if cases.size > 0 and comparison_count(whole) <= @limits.max_comparisons {
+    result == whole and @helpers.size == old @helpers.size
+  }
+
   var rest = otherwise, end = cases.size
   while end > 0 {
     invariant every run: Run {
@@ -166,6 +189,10 @@ fn Divider.fit_cases(edit self, subject: Subject, cases: [Case], take otherwise:
     invariant if cases.size <= @limits.max_comparisons { end == 0 or end == cases.size }
     invariant if subject is :length or cases.size <= @limits.max_comparisons {
       @looks_no_more(rest, :switch(subject, cases[end..], old otherwise))
+    }
+
+    invariant if comparison_count(whole) <= @limits.max_comparisons {
+      @helpers.size == old @helpers.size and (end == cases.size or rest == whole)
     }
 
     start = max(0, end - @limits.max_comparisons)
@@ -189,6 +216,9 @@ fn Divider.leave_room(edit self, needed: Int, take step: Step) -> Step {
   }
 
   claim @looks_no_more(result, old step)
+  claim if comparison_count(old step) + needed <= @limits.max_comparisons {
+    result == old step and @helpers.size == old @helpers.size
+  }
 
   if comparisons(step) > @limits.max_comparisons - needed { @outline(step) } else { step }
 }
@@ -207,12 +237,17 @@ fn Divider.shrink_bodies(edit self, take cases: List<Case>, room: Int) -> List<C
     case.label == (old cases)[at].label and @looks_no_more(case.body, (old cases)[at].body)
   }
 
+  spec has_room = (old cases).sum(case => comparison_count(case.body)) <= room
+  claim if has_room { result == old cases and @helpers.size == old @helpers.size }
+
   var shrunk = cases, sizes = shrunk.map(case => comparisons(case.body))
   while sizes.sum(size => i128(size)) > room {
     decreases sizes.sum()
     invariant @grew_from(old self) and every case in shrunk { @can_nest(case.body) }
     invariant shrunk.size == (old cases).size
       and sizes == shrunk.map(case => comparison_count(case.body))
+
+    invariant if has_room { shrunk == old cases and @helpers.size == old @helpers.size }
 
     largest = sizes.find_max_by(size => size) else panic("the room is never negative")
     shrunk[largest].body = @outline(replace(edit shrunk[largest].body, :missing))
