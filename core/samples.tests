@@ -71,7 +71,7 @@ pub fn interpret(step: Step, input: [u8], helpers: [Step] = []) -> Text? {
     :missing => none
     :call(index) => interpret(helpers[index], input, helpers[..index])
     :check(tests, next) => {
-      if tests.any(test => not accepts(test.expected, input[test.position])) { return none }
+      if tests.any(test => not matches(test.expected, input[test.position])) { return none }
       interpret(next, input, helpers)
     }
     :switch(subject, cases, otherwise) => {
@@ -80,7 +80,7 @@ pub fn interpret(step: Step, input: [u8], helpers: [Step] = []) -> Text? {
         :byte(position) => input[position]
       }
 
-      matching = cases.filter(case => accepts(case.label, value))
+      matching = cases.filter(case => matches(case.label, value))
       expect matching.size <= 1
       if matching.is_empty() {
         interpret(otherwise, input, helpers)
@@ -91,7 +91,7 @@ pub fn interpret(step: Step, input: [u8], helpers: [Step] = []) -> Text? {
   }
 }
 
-fn accepts(pattern: Pattern, value: Int) -> Bool {
+pub fn matches(pattern: Pattern, value: Int) -> Bool {
   match pattern {
     :exactly(expected) => value == expected
     :either_case(letter) => value == letter or value == letter.upper_ascii()

@@ -61,6 +61,16 @@ pub spec fn recognizes(step: Step, keywords: [Keyword], ignore_case: Bool, run: 
       or any keyword in keywords { same_word(keyword.word, run.input, ignore_case) })
 }
 
+// How many pairs of the candidates a switch on this position would leave in the same case.
+spec fn Vocabulary.pairs_together(self, candidates: [Size], position: Size) -> Int {
+  claim result >= 0
+
+  last = candidates.last() else return 0
+  earlier = candidates[..candidates.size - 1]
+  word = if last < @keywords.size { @keywords[last].word } else { [] }
+  @pairs_together(earlier, position) + earlier.count(index => @agrees_at(index, word, position))
+}
+
 pub fn build(keywords: [Keyword], ignore_case: Bool) -> Step fails Conflict {
   claim if succeeds {
     every run: Run { recognizes(result, keywords, ignore_case, run) }
@@ -177,6 +187,12 @@ fn Vocabulary.split(self, candidates: [Size], telling: [Size]) -> Step fails Con
 
   claim if succeeds { calls_only_first(result, 0) and is_well_formed(result) }
   claim if succeeds { reads_only(result, telling) }
+  claim if succeeds {
+    result is :switch(:byte(chosen), _, _) and every position in telling {
+      @pairs_together(candidates, chosen) <= @pairs_together(candidates, position)
+    }
+  }
+
   claim if fails conflict { @clash(conflict, candidates, telling) }
 
   best = @most_telling(candidates, telling)
@@ -239,6 +255,7 @@ fn Vocabulary.pattern(self, byte: u8) -> Pattern {
 
 // The cases are sorted so that the order of the keywords makes no difference to the code.
 fn switch_on(subject: Subject, take cases: List<Case>) -> Step {
+  claim result is :switch(chosen, _, _) and chosen == subject
   claim if every case in old cases { calls_only_first(case.body, 0) } {
     calls_only_first(result, 0)
   }
@@ -278,17 +295,29 @@ fn switch_on(subject: Subject, take cases: List<Case>) -> Step {
 fn Vocabulary.most_telling(self, candidates: [Size], positions: [Size]) -> Size {
   proved require @can_compare(candidates, positions), positions.size > 0
   claim positions.has(result)
+  claim every position in positions {
+    @pairs_together(candidates, result) <= @pairs_together(candidates, position)
+  }
 
   // Billions of keywords would have more pairs than an Int can count.
   var best = positions[0], fewest = i128.max_value()
-  for position in positions {
+  for done, position in positions {
+    invariant fewest == if done == 0 { i128.max_value() } else { @pairs_together(candidates, best) }
+    invariant every earlier in positions[..done] { fewest <= @pairs_together(candidates, earlier) }
+
     var seen = [0; 256], pairs: i128 = 0
     for at, index in candidates {
       invariant pairs <= at * (1 << 56) and every count in seen { 0 <= count <= at }
+      invariant pairs == @pairs_together(candidates[..at], position)
+      invariant every value: u8 {
+        seen[value] == candidates[..at].count(other => @has_byte(other, position, value))
+      }
 
       byte = @byte(index, position)
+      proof @one_more_candidate(candidates[..at + 1], position, byte)
       pairs += seen[byte]
       seen[byte] += 1
+      proof @fewer_pairs(candidates, at + 1, position)
       if pairs >= fewest { break }
     }
 

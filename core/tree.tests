@@ -1,5 +1,6 @@
 import ./samples {
-  Word, count_as_equal, interpret, named, near_misses, plain_lookup, spell, vocabulary,
+  CrowdedWord, Word, count_as_equal, interpret, matches, named, near_misses, plain_lookup, spell,
+  vocabulary,
 }
 
 test "the tree agrees with a search of the list" (
@@ -89,4 +90,41 @@ test "a byte that all the candidates share is tested once" {
   ]
   expect after_length(["in", "if"])
     == :check([Test { position: 0, expected: :exactly('i') }], :switch(:byte(1), cases, :missing))
+}
+
+fn pairs_apart(words: [List<u8>], position: Size) -> Int {
+  words.sum(a => words.count(b => a[position] < b[position]))
+}
+
+// Expects each switch to be on the leftmost of the positions that tell the most pairs apart, among
+// the words that get that far.
+fn check_positions(step: Step, words: [List<u8>]) {
+  match step {
+    :check(_, next) => check_positions(next, words)
+    :switch(subject, cases, _) => {
+      :byte(chosen) = subject else panic("the length is only looked at first")
+      scores = List.filled_by(words[0].size, position => pairs_apart(words, position))
+      expect scores.find(scores.max() else panic("there's a position")) == chosen
+      for case in cases {
+        check_positions(case.body, words.filter(word => matches(case.label, word[chosen])))
+      }
+    }
+    else => expect words.all(word => word == words[0])
+  }
+}
+
+test "the tree splits by length, and then always by the best position" (
+  words: List<Word>,
+  crowded: List<CrowdedWord>,
+  ignore_case: Bool,
+) {
+  keywords = vocabulary(words + crowded.map(word => word.symbols()), ignore_case)
+  if keywords.is_empty() { return }
+
+  :switch(:length, cases, _) = build(keywords, ignore_case) else panic("the length comes first")
+  folded =
+    keywords.map(keyword => if ignore_case { keyword.word.lower_ascii() } else { keyword.word })
+  for case in cases {
+    check_positions(case.body, folded.filter(word => matches(case.label, word.size)))
+  }
 }

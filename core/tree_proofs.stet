@@ -145,3 +145,27 @@ proof fn Vocabulary.one_more_position(
 
   prove candidates.has(group[0])
 }
+
+// Whether the keyword has this byte there, once it's in lower case if case is ignored.
+spec fn Vocabulary.has_byte(self, index: Size, position: Size, byte: u8) -> Bool {
+  index < @keywords.size
+    and position < @keywords[index].word.size
+    and @byte(index, position) == byte
+}
+
+proof fn Vocabulary.one_more_candidate(self, candidates: [Size], position: Size, byte: u8) {
+  require candidates.size > 0, @has_byte(candidates[candidates.size - 1], position, byte)
+
+  spec earlier = candidates[..candidates.size - 1]
+  claim @pairs_together(candidates, position)
+    == @pairs_together(earlier, position) + earlier.count(other => @has_byte(other, position, byte))
+}
+
+proof fn Vocabulary.fewer_pairs(self, candidates: [Size], count: Int, position: Size) {
+  require 0 <= count <= candidates.size
+  claim @pairs_together(candidates[..count], position) <= @pairs_together(candidates, position)
+
+  if count < candidates.size {
+    @fewer_pairs(candidates[..candidates.size - 1], count, position)
+  }
+}
