@@ -22,8 +22,8 @@ Conflict is Shown {
   }
 }
 
-// The keywords, and how they're compared.
-type Vocabulary { keywords: [Keyword], ignore_case: Bool }
+// The keywords, how they're compared, and the indexes of those that equal an earlier one.
+type Vocabulary { keywords: [Keyword], ignore_case: Bool, repeats: Set<Size> }
 
 // Whether two strings count as equal.
 pub spec fn same_word(a: [u8], b: [u8], ignore_case: Bool) -> Bool {
@@ -46,6 +46,12 @@ pub spec fn is_conflict(keywords: [Keyword], first: Int, second: Int, ignore_cas
 pub spec fn is_consistent(keywords: [Keyword], ignore_case: Bool) -> Bool {
   every first in 0..keywords.size {
     every second in 0..keywords.size { not is_conflict(keywords, first, second, ignore_case) }
+  }
+}
+
+spec fn is_repeat(keywords: [Keyword], index: Int, ignore_case: Bool) -> Bool {
+  index < keywords.size and any earlier in 0..index {
+    same_word(keywords[earlier].word, keywords[index].word, ignore_case)
   }
 }
 
@@ -88,7 +94,7 @@ pub fn build(keywords: [Keyword], ignore_case: Bool) -> Step fails Conflict {
 
   if keywords.is_empty() { return :missing }
 
-  vocabulary = Vocabulary { keywords, ignore_case }
+  vocabulary = Vocabulary { keywords, ignore_case, repeats: find_repeats(keywords, ignore_case) }
   var cases = List<Case>()
   indexes = List<Size>.filled_by(keywords.size, index => index)
   prove every index in indexes { index < keywords.size }
@@ -131,6 +137,36 @@ pub fn build(keywords: [Keyword], ignore_case: Bool) -> Step fails Conflict {
   }
 
   switch_on(:length, cases)
+}
+
+fn find_repeats(keywords: [Keyword], ignore_case: Bool) -> Set<Size> {
+  claim every index in 0..keywords.size {
+    result.has(index) == is_repeat(keywords, index, ignore_case)
+  }
+
+  var seen = Set<List<u8>>(), repeats = Set<Size>()
+  for index, keyword in keywords {
+    invariant every done in repeats { done < index }
+    invariant every done in 0..index { repeats.has(done) == is_repeat(keywords, done, ignore_case) }
+    invariant every done in 0..index { seen.has(folded(keywords[done].word, ignore_case)) }
+    invariant every word in seen {
+      any done in 0..index { word == folded(keywords[done].word, ignore_case) }
+    }
+
+    prove every done in 0..index {
+      same_word(keywords[done].word, keyword.word, ignore_case)
+        == (folded(keywords[done].word, ignore_case) == folded(keyword.word, ignore_case))
+    }
+
+    is_new = seen.add(folded(keyword.word, ignore_case))
+    if not is_new { repeats.add(index) }
+  }
+
+  repeats
+}
+
+fn folded(word: [u8], ignore_case: Bool) -> List<u8> {
+  if ignore_case { word.lower_ascii() } else { word }
 }
 
 // Tells the candidates apart, where they and the input are known to have the same length, and to
@@ -187,15 +223,18 @@ fn Vocabulary.split(self, candidates: [Size], telling: [Size]) -> Step fails Con
 
   claim if succeeds { calls_only_first(result, 0) and is_well_formed(result) }
   claim if succeeds { reads_only(result, telling) }
+
+  spec distinct = candidates.filter(index => not @repeats.has(index))
   claim if succeeds {
     result is :switch(:byte(chosen), _, _) and every position in telling {
-      @pairs_together(candidates, chosen) <= @pairs_together(candidates, position)
+      @pairs_together(distinct, chosen) <= @pairs_together(distinct, position)
     }
   }
 
   claim if fails conflict { @clash(conflict, candidates, telling) }
 
-  best = @most_telling(candidates, telling)
+  // A word that's listed twice counts once. Its repeats stay candidates, in case of a conflict.
+  best = @most_telling(candidates.filter(index => not @repeats.has(index)), telling)
   unread = telling.filter(position => position != best)
 
   var cases = List<Case>()
@@ -293,7 +332,7 @@ fn switch_on(subject: Subject, take cases: List<Case>) -> Step {
 
 // Returns the first of the positions that leave the fewest pairs of candidates in the same case.
 fn Vocabulary.most_telling(self, candidates: [Size], positions: [Size]) -> Size {
-  proved require @can_compare(candidates, positions), positions.size > 0
+  proved require candidates.is_empty() or @can_compare(candidates, positions), positions.size > 0
   claim positions.has(result)
   claim every position in positions {
     @pairs_together(candidates, result) <= @pairs_together(candidates, position)

@@ -20,6 +20,21 @@ test "the order of the list makes no difference" (words: List<Word>, ignore_case
     == build(vocabulary(words.reversed(), ignore_case), ignore_case)
 }
 
+test "listing a word again makes no difference" (
+  crowded: List<CrowdedWord>,
+  again: Size,
+  ignore_case: Bool,
+) {
+  keywords = vocabulary(crowded.map(word => word.symbols()), ignore_case)
+  expect build(keywords + keywords.first_items(again), ignore_case) == build(keywords, ignore_case)
+}
+
+test "a word that's listed again, in any case, doesn't sway the choice of position" {
+  keywords = named(["aa", "ab", "ba"])
+  expect build(keywords + [Keyword("ab", "ab")], false) == build(keywords, false)
+  expect build(keywords + [Keyword("AB", "ab")], true) == build(keywords, true)
+}
+
 test "a list is refused only for two equal words whose results differ" (
   listed: List<(Word, Bool)>,
   ignore_case: Bool,
@@ -122,9 +137,9 @@ test "the tree splits by length, and then always by the best position" (
   if keywords.is_empty() { return }
 
   :switch(:length, cases, _) = build(keywords, ignore_case) else panic("the length comes first")
-  folded =
+  listed =
     keywords.map(keyword => if ignore_case { keyword.word.lower_ascii() } else { keyword.word })
   for case in cases {
-    check_positions(case.body, folded.filter(word => matches(case.label, word.size)))
+    check_positions(case.body, Set.of(listed).keys().filter(word => matches(case.label, word.size)))
   }
 }
