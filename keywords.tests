@@ -1,4 +1,5 @@
 import ./core/samples { named }
+import ./targets
 
 // A made-up language with no switch, whose positions count from 1.
 const basic = Syntax {
@@ -70,6 +71,22 @@ test "results and the default come out as they were written" (result: Text, defa
   awkward = "{result} $\{value} $$\{\n  second line"
   source = generate(Lookup { ..lookup_of([Keyword("a", awkward)]), default }, basic)
   expect source.contains("return {awkward}\n") and source.contains("return {default}\n")
+}
+
+test "every target writes them as they are too, even in a helper" (result: Text, default: Text) {
+  awkward = "{result} $\{value} $$\{\n  second line"
+  lookup = Lookup { ..lookup_of([Keyword("ab", awkward)]), default: "<{default}>" }
+  for syntax in [targets.c, targets.go, targets.rust, targets.python] {
+    source = generate(lookup, syntax, Limits { max_comparisons: 1 })
+
+    // The default follows a wrong length, and each wrong byte.
+    expect source.contains("return {awkward}") and source.count("return <{default}>") >= 3
+  }
+}
+
+test "a conflict's message points to both keywords" {
+  expect "{Conflict { first: 2, second: 7 }}"
+    == "the keywords at indexes 2 and 7 count as equal, but their results differ"
 }
 
 test "a conflict or a bad template is refused" {

@@ -46,4 +46,8 @@ test "a mistake in a template is refused" {
 test "a refusal names the field and the placeholder" {
   expect "{BadTemplate { field: "byte", problem: :unknown("at") }}"
     == `the template for byte can't use ${at}`
+  expect "{BadTemplate { field: "call", problem: :lacks("number") }}"
+    == `the template for call has to use ${number}`
+  expect "{BadTemplate { field: "case", problem: :unclosed }}"
+    == `the template for case has a ${ with no } on its line`
 }

@@ -1,5 +1,5 @@
-// Holds the package to the figures and the example that README.md gives.
-import keywords { Keyword, Limits, Lookup }
+// Holds the package to the figures, the example and the table that README.md gives.
+import keywords { BadTemplate, Keyword, Limits, Lookup, Syntax, TemplateProblem }
 import ../targets
 
 const readme: Str = embed "../README.md"
@@ -46,4 +46,66 @@ test "the README's example prints what it shows" {
   }
 
   expect readme.contains("```c\n{keywords.generate(lookup, targets.c)}```\n")
+}
+
+const placeholders =
+  "name type number functions body cases condition subject position value lower upper character"
+
+// C's syntax, with one template made of just these placeholders. Both the switch and its cases name
+// the subject, so that either can do without it.
+fn syntax_with(field: Str, names: [Str]) -> Syntax {
+  text = names.map(name => "$\{{name}}").join(" ")
+  var syntax = targets.c
+  syntax.case.add(`${subject}`)
+  syntax.letter_case.add(`${subject}`)
+  match field {
+    "file" => syntax.file = text
+    "function" => syntax.function = text
+    "helper" => syntax.helper = text
+    "call" => syntax.call = text
+    "answer" => syntax.answer = text
+    "length" => syntax.length = text
+    "byte" => syntax.byte = text
+    "character" => syntax.character = text
+    "switch" => syntax.switch = text
+    "case" => syntax.case = text
+    "letter_case" => syntax.letter_case = text
+    "guard" => syntax.guard = text
+    "differs" => syntax.differs = text
+    "letter_differs" => syntax.letter_differs = text
+    "either" => syntax.either = text
+    else => panic("there's no such field")
+  }
+
+  syntax
+}
+
+// The list is empty, since a template is checked even if it isn't needed.
+fn problem_with(field: Str, names: [Str]) -> TemplateProblem? {
+  _ = keywords.generate(lookup_of([]), syntax_with(field, names)) catch BadTemplate(bad) {
+    expect bad.field == field
+    return bad.problem
+  }
+
+  none
+}
+
+test "each template has to use, and may use, just what the README's table says" {
+  rows = readme.lines().filter(line => line.starts_with("| `"))
+  expect rows.size == 15
+  for row in rows {
+    [_, first, has_to_use, may_use, ..] = row.split('|').list() else panic("a row has four cells")
+    field = first.split('`').get(1) else panic("a field is in backticks")
+    required = placeholders.words().filter(name => has_to_use.contains("\{{name}}"))
+    allowed = required + placeholders.words().filter(name => may_use.contains("\{{name}}"))
+
+    for name in placeholders.words() {
+      // Either of a letter's cases will do.
+      is_needed = required.has(name) and name is not "lower" | "upper"
+      expect problem_with(field, allowed.filter(other => other != name))
+        == if is_needed { :lacks(name) } else { none }
+      expect problem_with(field, allowed + [name])
+        == if allowed.has(name) { none } else { :unknown(name) }
+    }
+  }
 }
