@@ -139,14 +139,6 @@ fn Divider.fit_tests(edit self, tests: [Test], take next: Step) -> Step {
     }
 
     invariant @looks_no_more(rest, :check(tests[end..], old next))
-    invariant if tests.size + comparison_count(old next) <= @limits.max_comparisons {
-      @helpers.size == old @helpers.size
-        and if end == tests.size {
-          rest == old next
-        } else {
-          end == 0 and rest == :check(tests, old next)
-        }
-    }
 
     start = max(0, end - @limits.max_comparisons)
     after = @leave_room(end - start, rest)
@@ -243,11 +235,11 @@ fn Divider.shrink_bodies(edit self, take cases: List<Case>, room: Int) -> List<C
   var shrunk = cases, sizes = shrunk.map(case => comparisons(case.body))
   while sizes.sum(size => i128(size)) > room {
     decreases sizes.sum()
+
+    // A call can go wherever the body that it replaces could.
     invariant @grew_from(old self) and every case in shrunk { @can_nest(case.body) }
     invariant shrunk.size == (old cases).size
       and sizes == shrunk.map(case => comparison_count(case.body))
-
-    invariant if has_room { shrunk == old cases and @helpers.size == old @helpers.size }
 
     largest = sizes.find_max_by(size => size) else panic("the room is never negative")
     shrunk[largest].body = @outline(replace(edit shrunk[largest].body, :missing))

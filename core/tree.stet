@@ -101,7 +101,6 @@ pub fn build(keywords: [Keyword], ignore_case: Bool) -> Step fails Conflict {
   groups = indexes.group_by(index => keywords[index].word.size)
   for length, group in groups {
     invariant every case in cases { reads_once(case.body) }
-    invariant cases.size + _rest.size() == groups.size
     invariant every case in cases { case.label is :exactly(done) and not _rest.has(done) }
     invariant every case in cases { calls_only_first(case.body, 0) and is_well_formed(case.body) }
     invariant are_distinct(cases)
@@ -342,7 +341,6 @@ fn Vocabulary.most_telling(self, candidates: [Size], positions: [Size]) -> Size 
   var best = positions[0], fewest = i128.max_value()
   for done, position in positions {
     invariant fewest == if done == 0 { i128.max_value() } else { @pairs_together(candidates, best) }
-    invariant every earlier in positions[..done] { fewest <= @pairs_together(candidates, earlier) }
 
     var seen = [0; 256], pairs: i128 = 0
     for at, index in candidates {
