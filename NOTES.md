@@ -11,11 +11,13 @@
 4. My list is refused if two of its strings count as equal and have different results. No other list is refused.
 5. No generated function is deeper or larger than my limits, and dividing it into helpers changes no answer.
 6. A function that fits my limits isn't divided.
-7. My result expressions come out exactly as I wrote them.
+7. My result expressions come out exactly as I wrote them, and keep their type through any helpers.
+8. In the package's own targets, the generated code looks at each byte at most once, unless a switch on it was divided.
+9. In those targets, the output builds by itself (in Go, after my package clause), and exports my function but none of its helpers.
 
 ## Other rules
 - A string is any bytes, and may be empty. So may the list.
-- A string that's listed twice with the same result counts once. With different results it's refused, even when case matters.
+- A string that's listed twice with the same result counts once, so the generated code is the same. With different results it's refused, even when case matters.
 - The order of the list makes no difference to the generated code.
 - A byte that all the remaining candidates share is tested once, before the switch that separates them.
 - When a switch is too large, its largest cases move to helpers first. A word or a switch that's too large by itself becomes a chain of helpers, each of which calls the next.
