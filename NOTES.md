@@ -11,7 +11,7 @@
 4. My list is refused if two of its strings count as equal and have different results. No other list is refused.
 5. No generated function is deeper or larger than my limits, and dividing it into helpers changes no answer.
 6. A function that fits my limits isn't divided.
-7. My result expressions come out exactly as I wrote them, and keep their type through any helpers.
+7. My result expressions come out exactly as I wrote them, and keep their type through any helpers. In the package's own targets, no parameter or helper hides a name that's written in them.
 8. In the package's own targets, the generated code looks at each byte at most once, unless a switch on it was divided.
 9. In those targets, the output builds by itself (in Go, after my package clause), and exports my function but none of its helpers.
 

@@ -54,9 +54,29 @@ pub fn generate(lookup: Lookup, syntax: Syntax, limits: Limits = Limits {}) -> T
     name: lookup.name,
     result_type: lookup.result_type,
     default: lookup.default,
+    fresh: lookup.fresh_name(),
   }
 
   printer.print(plan(lookup.keywords, lookup.ignore_case, limits))
+}
+
+// Returns `kw`, with as many zeros after it as it takes to be nowhere in the caller's code. Case is
+// ignored, since some languages ignore it in names.
+fn Lookup.fresh_name(self) -> Text {
+  claim every keyword in @keywords { not keyword.result.lower_ascii().contains(result) }
+  claim every code in [@name, @result_type, @default] { not code.lower_ascii().contains(result) }
+  claim terminates
+
+  callers_code = @keywords.map(keyword => keyword.result.lower_ascii())
+    + [@name.lower_ascii(), @result_type.lower_ascii(), @default.lower_ascii()]
+  var name = "kw"
+  while callers_code.any(code => code.contains(name)) {
+    decreases callers_code.sum(code => code.size) - name.size
+
+    name.push('0')
+  }
+
+  name
 }
 
 // Decides on every branch and helper, which leaves only their spelling to the syntax.

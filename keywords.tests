@@ -84,6 +84,12 @@ test "every target writes them as they are too, even in a helper" (result: Text,
   }
 }
 
+test "a syntax gets a name that's nowhere in the lookup's code, in any case" {
+  (result, fresh) = each(("IF", "kw"), ("KW_IF", "kw0"), ("kw0 + Kw00", "kw000"), ("kw1", "kw0"))
+  source = generate(lookup_of([Keyword("a", result)]), Syntax { ..basic, length: `#${fresh}` })
+  expect source.contains("if #{fresh} = 1\n")
+}
+
 test "a conflict's message points to both keywords" {
   expect "{Conflict { first: 2, second: 7 }}"
     == "the keywords at indexes 2 and 7 count as equal, but their results differ"

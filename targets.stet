@@ -1,13 +1,15 @@
 // The syntax of some common languages. To change a part of one, copy the rest, as in
 // `Syntax { ..targets.c, character: none }`.
 //
-// The parameters' names begin with kw, so that they don't hide a name that a result uses.
+// Every name that these declare has `${fresh}` in it, so that it hides no name that a result uses.
 
 pub module
 
 import ./keywords { Syntax }
 
 // For C99 or C++: `type name(const char *text, size_t size)`. The text needs no NUL at its end.
+// The parameters end in _, because a macro can paste together a name like kw_size that's in no
+// result.
 pub const c: Syntax = Syntax {
   file: `
     #include <stddef.h>
@@ -16,22 +18,22 @@ pub const c: Syntax = Syntax {
 
     `,
   function: `
-    ${type} ${name}(const char *kw_text, size_t kw_size) {
-      const unsigned char *kw = (const unsigned char *)kw_text;
-      (void)kw, (void)kw_size;
+    ${type} ${name}(const char *${fresh}_text_, size_t ${fresh}_size_) {
+      const unsigned char *${fresh} = (const unsigned char *)${fresh}_text_;
+      (void)${fresh}, (void)${fresh}_size_;
       ${body}
     }
     `,
   helper: `
-    static ${type} ${name}_part${number}(const unsigned char *kw, size_t kw_size) {
-      (void)kw, (void)kw_size;
+    static ${type} ${name}_${fresh}_part${number}(const unsigned char *${fresh}, size_t ${fresh}_size_) {
+      (void)${fresh}, (void)${fresh}_size_;
       ${body}
     }
     `,
-  call: `${name}_part${number}(kw, kw_size)`,
+  call: `${name}_${fresh}_part${number}(${fresh}, ${fresh}_size_)`,
   answer: `return ${value};`,
-  length: "kw_size",
-  byte: `kw[${position}]`,
+  length: `${fresh}_size_`,
+  byte: `${fresh}[${position}]`,
   character: `'${character}'`,
   switch: `
     switch (${subject}) {
@@ -54,13 +56,13 @@ pub const c: Syntax = Syntax {
 
 // For Go: `func name(text string) type`. The package clause is the caller's to add.
 pub const go: Syntax = Syntax {
-  function: "func $\{name}(kw string) $\{type} \{\n\t$\{body}\n}",
+  function: "func $\{name}($\{fresh} string) $\{type} \{\n\t$\{body}\n}",
   // The name doesn't come first, or an exported lookup's helpers would be exported too.
-  helper: "func kw$\{name}Part$\{number}(kw string) $\{type} \{\n\t$\{body}\n}",
-  call: `kw${name}Part${number}(kw)`,
+  helper: "func $\{fresh}$\{name}Part$\{number}($\{fresh} string) $\{type} \{\n\t$\{body}\n}",
+  call: `${fresh}${name}Part${number}(${fresh})`,
   answer: `return ${value}`,
-  length: "len(kw)",
-  byte: `kw[${position}]`,
+  length: `len(${fresh})`,
+  byte: `${fresh}[${position}]`,
   character: `'${character}'`,
   switch: "switch $\{subject} \{\n$\{cases}\n}",
   case: "case $\{value}:\n\t$\{body}",
@@ -76,20 +78,20 @@ pub const go: Syntax = Syntax {
 pub const rust: Syntax = Syntax {
   function: `
     #[allow(unreachable_patterns, unused_variables)]
-    pub fn ${name}(kw: &[u8]) -> ${type} {
+    pub fn ${name}(${fresh}: &[u8]) -> ${type} {
         ${body}
     }
     `,
   helper: `
     #[allow(unreachable_patterns)]
-    fn ${name}_part${number}(kw: &[u8]) -> ${type} {
+    fn ${name}_${fresh}_part${number}(${fresh}: &[u8]) -> ${type} {
         ${body}
     }
     `,
-  call: `${name}_part${number}(kw)`,
+  call: `${name}_${fresh}_part${number}(${fresh})`,
   answer: `return ${value};`,
-  length: "kw.len()",
-  byte: `kw[${position}]`,
+  length: `${fresh}.len()`,
+  byte: `${fresh}[${position}]`,
   character: `b'${character}'`,
   switch: `
     match ${subject} {
@@ -116,17 +118,17 @@ pub const rust: Syntax = Syntax {
 // For Python 3.10 or later: `def name(text: bytes) -> type`. Encode a str before you pass it.
 pub const python: Syntax = Syntax {
   function: `
-    def ${name}(kw: bytes) -> ${type}:
+    def ${name}(${fresh}: bytes) -> ${type}:
         ${body}
     `,
   helper: `
-    def _${name}_part${number}(kw: bytes) -> ${type}:
+    def _${name}_${fresh}_part${number}(${fresh}: bytes) -> ${type}:
         ${body}
     `,
-  call: `_${name}_part${number}(kw)`,
+  call: `_${name}_${fresh}_part${number}(${fresh})`,
   answer: `return ${value}`,
-  length: "len(kw)",
-  byte: `kw[${position}]`,
+  length: `len(${fresh})`,
+  byte: `${fresh}[${position}]`,
   switch: `
     match ${subject}:
         ${cases}

@@ -10,10 +10,10 @@ const tests_per_guard = 4
 const plain_characters =
   ascii_set_where(byte => byte is ' '..='~' and byte is not '"' | '\'' | '`' | '\\')
 
-pub data Printer { templates: Templates, name: Str, result_type: Str, default: Str }
+pub data Printer { templates: Templates, name: Str, result_type: Str, default: Str, fresh: Str }
 
 pub fn Printer.print(self, program: Program) -> Text {
-  var writer = Writer()
+  var writer = Writer(@fresh)
   writer.expand(@templates.file, (edit out, slot) => {
     if slot is :name { return out.add(@name) }
     for index, helper in program.helpers {

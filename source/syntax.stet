@@ -2,7 +2,9 @@
 import ./template { BadTemplate, Slot, Template, parse }
 
 // Each field is a template, in which a placeholder such as `${body}` is filled in, and `$${` stands
-// for a plain `${`. The templates choose the names of the input's parameters.
+// for a plain `${`. The templates choose the names of the input's parameters and of the helpers. So
+// that those hide none of the caller's, make them with `${fresh}`, which any template may use. It's
+// a name that's nowhere in the lookup's own code.
 pub data Syntax {
   // All of the output, around `${functions}`. It may use `${name}`.
   file: Text = "$\{functions}\n",

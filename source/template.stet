@@ -15,8 +15,9 @@ pub type Slot =
   | upper
   | character
 
-// A slot keeps the indentation of its line, for the later lines of whatever fills it.
-type Piece = literal(Text) | line_break | slot(Slot, Text)
+// A slot keeps the indentation of its line, for the later lines of whatever fills it. Any template
+// may use `${fresh}`, which the writer fills in by itself.
+type Piece = literal(Text) | line_break | fresh | slot(Slot, Text)
 
 pub type Template { pieces: List<Piece> }
   claim every piece in @pieces { has_ascii_indent(piece) }
@@ -84,9 +85,15 @@ fn parse_line(field: Str, line: Str, allowed: [Slot]) -> List<Piece> fails BadTe
     }
 
     (name, some(after_slot)) = after.cut('}') else fail BadTemplate { field, problem: :unclosed }
-    slot = allowed.first_where(each => each.name == name)
-      else fail BadTemplate { field, problem: :unknown(name) }
-    pieces.append([:literal(before), :slot(slot, indent)])
+    pieces.push(:literal(before))
+    if name == "fresh" {
+      pieces.push(:fresh)
+    } else {
+      slot = allowed.first_where(each => each.name == name)
+        else fail BadTemplate { field, problem: :unknown(name) }
+      pieces.push(:slot(slot, indent))
+    }
+
     rest = after_slot
   }
 
@@ -94,11 +101,11 @@ fn parse_line(field: Str, line: Str, allowed: [Slot]) -> List<Piece> fails BadTe
   pieces
 }
 
-pub type Writer { pub readonly text: Text, indent: Text }
+pub type Writer { pub readonly text: Text, indent: Text, fresh: Text }
   // So it can be cut at any byte.
   claim @indent.is_ascii()
 
-pub fn Writer.new() -> Writer { Writer { text: "", indent: "" } }
+pub fn Writer.new(take fresh: Text) -> Writer { Writer { text: "", indent: "", fresh } }
 
 // Adds the text as it is. Its own later lines aren't indented, which would change a string literal.
 pub fn Writer.add(edit self, text: Str) {
@@ -116,6 +123,7 @@ pub fn Writer.expand(edit self, template: Template, fill: fn(edit Writer, Slot))
     match piece {
       :literal(text) => @add(text)
       :line_break => @end_line()
+      :fresh => @add(@fresh)
       :slot(slot, indent) => {
         outer = @indent.size
         @indent.add(indent)

@@ -1,5 +1,5 @@
 fn filled(text: Str, value: Str) -> Text {
-  var writer = Writer()
+  var writer = Writer("new")
   writer.expand(parse("sample", text, [], [:value]), (edit out, _) => out.add(value))
   writer.text
 }
@@ -7,6 +7,7 @@ fn filled(text: Str, value: Str) -> Text {
 expect filled(`a ${value} b ${value}`, "x") == "a x b x"
 expect filled("", "x") == "" and filled("\n\né\n", "x") == "\n\né\n"
 expect filled(`$word[${value}] {} $ $$ $${value}`, "0") == `$word[0] {} $ $$ ${value}`
+expect filled(`${fresh}[${value}] $${fresh}`, `${fresh}`) == `new[${fresh}] ${fresh}`
 
 test "a value comes out as it is" (value: Text) {
   expect filled("  <$\{value}>", value).starts_with("  <{value}")
@@ -15,7 +16,7 @@ test "a value comes out as it is" (value: Text) {
 
 test "what fills a slot is indented like the slot's line" {
   block = parse("block", "begin\n\t$\{body}\nend", [:body])
-  var writer = Writer()
+  var writer = Writer("new")
   writer.expand(block, (edit outer, _) => {
     outer.expand(block, (edit inner, _) => {
       inner.add("one")

@@ -11,7 +11,7 @@ fn lookup_of(words: [Text]) -> Lookup {
 
 // Whether these words get a helper when the caller gives no limits.
 fn is_divided(words: [Text]) -> Bool {
-  keywords.generate(lookup_of(words), targets.c).contains("find_part1")
+  keywords.generate(lookup_of(words), targets.c).contains("find_kw_part1")
 }
 
 test "the default limits are the README's" {
@@ -107,5 +107,7 @@ test "each template has to use, and may use, just what the README's table says" 
       expect problem_with(field, allowed + [name])
         == if allowed.has(name) { none } else { :unknown(name) }
     }
+
+    expect problem_with(field, allowed + ["fresh"]) is none
   }
 }
