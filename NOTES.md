@@ -3,6 +3,11 @@
 - **What is a function's "size"?** SPEC.md gives no unit. It's taken as the number of comparisons (one for each case of a switch, and one for each byte that an `if` tests), since that means the same in every target, and any limit from 1 up can be met. There's no limit on lines or bytes.
 - **Which position "best separates" the candidates?** It's taken as the one that tells the most pairs of them apart, and the leftmost of those that tie.
 - **When do two results "differ"?** The package can't evaluate them, so it compares their text. `1` and `0x1` differ.
+- **May a result refer to the input,** as in a default that interns an identifier? It can't, since the input's name is chosen to be one that no result uses. A field of Lookup that names the input would allow it.
+- **Should the Python function accept a `str`?** It takes bytes, and given a `str` it returns the default with no error, even for a listed word. It could encode or refuse one, at the cost of a test on every call.
+- **Should the depth of calls have a limit?** SPEC.md limits only nesting and size, so very low limits can give a chain of helpers that overflows the target's stack. A third limit would have to refuse some lists.
+- **May the name be qualified, or the type have a specifier?** `Lexer::find` and `static int` build until the lookup is divided, since helpers reuse both. Separate fields for the helpers' name and type would allow them.
+- **Does a template need a `$` just before a placeholder,** as PHP's variables might? It can't have one, since `$${` stands for a plain `${`. Another escape would allow it.
 
 ## Rules that always hold
 1. Every string that I listed gets its own result. If I asked to ignore case, so does every spelling of it that differs only in ASCII case.
