@@ -92,6 +92,20 @@ fn Bench.try_python(self) {
   @grade("Python", "python3 main.py")
 }
 
+// Words of up to three pieces. Their characters have each width in UTF-8, and include ones that an
+// encoder might fold, join, drop or refuse.
+fn drawn_texts(edit rng: random.Rng) -> List<List<u8>> {
+  scalars = "kK\u{212a}s\u{17f}e\u{301}\u{e9}\u{c9}? \0\u{fffd}\u{feff}\u{1f600}"
+
+  // U+DC80, and then U+D83D and U+DE00, which would be U+1F600 in UTF-16.
+  surrogates: List<List<u8>> = [[0xed, 0xb2, 0x80], [0xed, 0xa0, 0xbd, 0xed, 0xb8, 0x80]]
+  pieces = scalars.char_list().map(scalar => "{scalar}".into_bytes()) + surrogates
+  List.filled_by(
+    80,
+    _ => List.filled_by(rng.below(4), _ => pieces[rng.below(pieces.size)]).join([]),
+  )
+}
+
 fn vocabularies() -> List<List<List<u8>>> {
   reserved = "if in int for do double else enum extern float goto long short signed sizeof static struct switch"
   headers = "Accept Accept-Charset Accept-Encoding Accept-Language Content-Length Content-Type Date ETag Host"
@@ -123,6 +137,7 @@ fn vocabularies() -> List<List<List<u8>>> {
     headers.words().map(word => copy word.bytes),
     awkward.map(word => copy word.bytes),
     crowded,
+    drawn_texts(edit rng),
     // Every byte as a case, and every byte in a test.
     List.filled_by(256, byte => [u8(byte)]) + [List.filled_by(256, byte => u8(byte))],
     // Each switch can tell only one of these from the rest, so the tree is as deep as it can be.
