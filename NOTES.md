@@ -4,7 +4,6 @@
 - **Which position "best separates" the candidates?** It's taken as the one that tells the most pairs of them apart, and the leftmost of those that tie.
 - **When do two results "differ"?** The package can't evaluate them, so it compares their text. `1` and `0x1` differ.
 - **May a result refer to the input,** as in a default that interns an identifier? It can't, since the input's name is chosen to be one that no result uses. A field of Lookup that names the input would allow it.
-- **Should the Python function accept a `str`?** It takes bytes, and given a `str` it returns the default with no error, even for a listed word. It could encode or refuse one, at the cost of a test on every call.
 - **Should the depth of calls have a limit?** SPEC.md limits only nesting and size, so very low limits can give a chain of helpers that overflows the target's stack. A third limit would have to refuse some lists.
 - **May the name be qualified, or the type have a specifier?** `Lexer::find` and `static int` build until the lookup is divided, since helpers reuse both. Separate fields for the helpers' name and type would allow them.
 - **Does a template need a `$` just before a placeholder,** as PHP's variables might? It can't have one, since `$${` stands for a plain `${`. Another escape would allow it.
@@ -19,6 +18,7 @@
 7. My result expressions come out exactly as I wrote them, and keep their type through any helpers. In the package's own targets, no parameter or helper hides a name that's written in them.
 8. In the package's own targets, the generated code looks at each byte at most once, unless a switch on it was divided.
 9. In those targets, the output builds by itself (in Go, after my package clause), and exports my function but none of its helpers.
+10. In Python, a `str` and its UTF-8 bytes always get the same answer.
 
 ## Other rules
 - A string is any bytes, and may be empty. So may the list.
@@ -29,3 +29,5 @@
 - Every template is checked on every call, even one that this list doesn't need.
 - Helpers are numbered from 1, and each comes before the function that calls it.
 - One `if` tests at most four bytes.
+- In Python, telling a `str` from bytes and encoding it happen once for each call, and don't count as a look at a byte.
+- The Python function works in a module that has its own `str`, `bytes` or `isinstance`. The only built-in function that it needs is `len`.

@@ -115,10 +115,14 @@ pub const rust: Syntax = Syntax {
   either: " || ",
 }
 
-// For Python 3.10 or later: `def name(text: bytes) -> type`. Encode a str before you pass it.
+// For Python 3.10 or later: `def name(text: str | bytes | bytearray | memoryview) -> type`. A str
+// stands for its UTF-8 bytes. The caller's module may have its own `str` or `isinstance`, such as a
+// token or the lookup itself, so the annotation is quoted and the test of the type names neither.
 pub const python: Syntax = Syntax {
   function: `
-    def ${name}(${fresh}: bytes) -> ${type}:
+    def ${name}(${fresh}: "str | bytes | bytearray | memoryview") -> ${type}:
+        if "".__class__.__instancecheck__(${fresh}):
+            ${fresh} = ${fresh}.encode("utf-8", "surrogatepass")
         ${body}
     `,
   helper: `

@@ -81,8 +81,7 @@ fn Trial.run(self, folder: Path, limits: Limits) {
   io.save("{folder}/lookup.py", keywords.generate(lookup, targets.python, limits))
   io.save("{folder}/inputs.txt", @calls.map(call => call.0).join("\n"))
 
-  // Without -B, Python might run its cached copy of the last lookup.
-  output = exec.output("python3 -B main.py", exec.Start { folder })
+  output = exec.output("python3 main.py", exec.Start { folder })
   answers = output.lines()
   for index, (input, expected) in @calls {
     answer = answers.get(index)

@@ -23,6 +23,7 @@ const trials: List<Trial> = [
   Trial { target: :rust, declaration: "fn kw() -> i32 \{ 7 }", result: "kw()" },
   Trial { target: :python, declaration: "class kw:\n    join = 7", result: "kw.join" },
   Trial { target: :python, declaration: "_divided_part1 = 7", result: "_divided_part1" },
+  Trial { target: :python, declaration: "str = bytes = isinstance = type = 7", result: "str" },
 ]
 
 const c_driver: [u8] = embed "drivers/names.c"

@@ -8,7 +8,7 @@ table Target | own_words: Str {
   c          | "case char const h if include return size_t static stddef switch unsigned void"
   go         | "case func if len return string switch"
   rust       | "_ allow fn if len match pub return u8 unreachable_patterns unused_variables"
-  python     | "bytes case def if len match or return"
+  python     | "__class__ __instancecheck__ bytearray bytes case def encode if len match memoryview or return str surrogatepass utf"
 }
 
 // Bytes are written as numbers, so that a letter in quotes isn't taken for a name.

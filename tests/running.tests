@@ -122,3 +122,16 @@ test "each target reads its input in as many places as the made-up language does
     expect keywords.generate(lookup, syntax, Limits { max_comparisons }).count("kw[") == reads
   }
 }
+
+// A helper that did it again would give the same answers, so no run of the code would show it.
+test "only Python's own function tests for a str and encodes it" (
+  words: List<Word>,
+  max_comparisons: SmallLimit,
+) {
+  lookup = lookup_of(vocabulary(words, false), false)
+  source = keywords.generate(lookup, targets.python, Limits { max_comparisons })
+  (_, some(entry)) = source.cut_text("def find(") else panic("every lookup has its function")
+  for step in ["__instancecheck__(", ".encode("] {
+    expect source.count(step) == 1 and entry.contains(step)
+  }
+}
