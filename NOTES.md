@@ -5,7 +5,6 @@
 - **When do two results "differ"?** The package can't evaluate them, so it compares their text. `1` and `0x1` differ.
 - **May a result refer to the input,** as in a default that interns an identifier? It can't, since the input's name is chosen to be one that no result uses. A field of Lookup that names the input would allow it.
 - **Should the depth of calls have a limit?** SPEC.md limits only nesting and size, so very low limits can give a chain of helpers that overflows the target's stack. A third limit would have to refuse some lists.
-- **May the name be qualified, or the type have a specifier?** `Lexer::find` and `static int` build until the lookup is divided, since helpers reuse both. Separate fields for the helpers' name and type would allow them.
 - **Does a template need a `$` just before a placeholder,** as PHP's variables might? It can't have one, since `$${` stands for a plain `${`. Another escape would allow it.
 
 ## Rules that always hold
@@ -17,8 +16,9 @@
 6. A function that fits my limits isn't divided.
 7. My result expressions come out exactly as I wrote them, and keep their type through any helpers. In the package's own targets, no parameter or helper hides a name that's written in them.
 8. In the package's own targets, the generated code looks at each byte at most once, unless a switch on it was divided.
-9. In those targets, the output builds by itself (in Go, after my package clause), and exports my function but none of its helpers.
+9. In those targets, the output builds by itself (in Go, after my package clause), and exports my function, unless I made it `static`, but none of its helpers.
 10. In Python, a `str` and its UTF-8 bytes always get the same answer.
+11. A lookup that builds as README.md shows still builds, with the same answers, once it's divided.
 
 ## Other rules
 - A string is any bytes, and may be empty. So may the list.
