@@ -1,11 +1,6 @@
 # Notes
 ## Open questions
-- **What is a function's "size"?** SPEC.md gives no unit. It's taken as the number of comparisons (one for each case of a switch, and one for each byte that an `if` tests), since that means the same in every target, and any limit from 1 up can be met. There's no limit on lines or bytes.
-- **Which position "best separates" the candidates?** It's taken as the one that tells the most pairs of them apart, and the leftmost of those that tie.
-- **When do two results "differ"?** The package can't evaluate them, so it compares their text. `1` and `0x1` differ.
-- **May a result refer to the input,** as in a default that interns an identifier? It can't, since the input's name is chosen to be one that no result uses. A field of Lookup that names the input would allow it.
-- **Should the depth of calls have a limit?** SPEC.md limits only nesting and size, so very low limits can give a chain of helpers that overflows the target's stack. A third limit would have to refuse some lists.
-- **Does a template need a `$` just before a placeholder,** as PHP's variables might? It can't have one, since `$${` stands for a plain `${`. Another escape would allow it.
+None.
 
 ## Rules that always hold
 1. Every string that I listed gets its own result. If I asked to ignore case, so does every spelling of it that differs only in ASCII case.
@@ -24,6 +19,7 @@
 - A string is any bytes, and may be empty. So may the list.
 - A string that's listed twice with the same result counts once, so the generated code is the same. With different results it's refused, even when case matters.
 - The order of the list makes no difference to the generated code.
+- The position that best separates the candidates is the one that tells the most pairs of them apart, and the leftmost of those that tie.
 - A byte that all the remaining candidates share is tested once, before the switch that separates them.
 - When a switch is too large, its largest cases move to helpers first. A word or a switch that's too large by itself becomes a chain of helpers, each of which calls the next.
 - Every template is checked on every call, even one that this list doesn't need.

@@ -48,6 +48,14 @@ test "the README's example prints what it shows" {
   expect readme.contains("```c\n{keywords.generate(lookup, targets.c)}```\n")
 }
 
+test "a variable can begin with a $ in the way that the README shows" {
+  (variable, written) = (`$v${fresh}`, "$vkw")
+  expect readme.contains("`{variable}` gives `{written}`")
+
+  syntax = Syntax { ..targets.c, length: "strlen({variable})" }
+  expect keywords.generate(lookup_of(["a"]), syntax).contains("strlen({written})")
+}
+
 const placeholders =
   "name type number functions body cases condition subject position value lower upper character"
 
