@@ -6,7 +6,7 @@ import ./meaning {
   Run, are_distinct, calls_only_first, can_read, comparison_count, is_well_formed, nests_within,
   outcome, passes, program_outcome, run_on, selects,
 }
-import ./steps { Case, Program, Step, Subject, Test }
+import ./steps { Case, Match, Program, Step, Subject, Test }
 
 pub type Limit = Int where it >= 1
 
@@ -79,8 +79,8 @@ fn Divider.fit(edit self, step: Step) -> Step {
   claim if fits(step, @limits) { result == step and @helpers.size == old @helpers.size }
 
   match step {
-    :found(_) | :missing | :call(_) => step
-    :check(tests, next) => @fit_tests(tests, @fit(next))
+    :found(_) | :matched(_) | :missing | :call(_) => step
+    :check(tests, fallback, next) => @fit_tests(tests, fallback, @fit(next))
     :switch(subject, cases, otherwise) => {
       var fitted = List<Case>()
       for at, case in cases {
@@ -115,18 +115,18 @@ fn Divider.fit(edit self, step: Step) -> Step {
 }
 
 // Too many tests for one function become a chain of functions, which is built from its end.
-fn Divider.fit_tests(edit self, tests: [Test], take next: Step) -> Step {
+fn Divider.fit_tests(edit self, tests: [Test], fallback: Match?, take next: Step) -> Step {
   proved require @can_use(next)
   claim @grew_from(old self) and @can_use(result)
   claim every run: Run {
     if is_run_of(@helpers, run) {
-      outcome(result, run) == outcome(:check(tests, old next), run)
+      outcome(result, run) == outcome(:check(tests, fallback, old next), run)
     }
   }
 
-  claim @looks_no_more(result, :check(tests, old next))
+  claim @looks_no_more(result, :check(tests, fallback, old next))
   claim if tests.size > 0 and tests.size + comparison_count(old next) <= @limits.max_comparisons {
-    result == :check(tests, old next) and @helpers.size == old @helpers.size
+    result == :check(tests, fallback, old next) and @helpers.size == old @helpers.size
   }
 
   var rest = next, end = tests.size
@@ -134,15 +134,15 @@ fn Divider.fit_tests(edit self, tests: [Test], take next: Step) -> Step {
     // The chain so far does the work of the tests from `end` on.
     invariant every run: Run {
       if is_run_of(@helpers, run) {
-        outcome(rest, run) == outcome(:check(tests[end..], old next), run)
+        outcome(rest, run) == outcome(:check(tests[end..], fallback, old next), run)
       }
     }
 
-    invariant @looks_no_more(rest, :check(tests[end..], old next))
+    invariant @looks_no_more(rest, :check(tests[end..], fallback, old next))
 
     start = max(0, end - @limits.max_comparisons)
     after = @leave_room(end - start, rest)
-    rest = :check(tests[start..end], after)
+    rest = :check(tests[start..end], fallback, after)
     end = start
   }
 
@@ -268,8 +268,8 @@ fn nesting(step: Step) -> Int {
   claim every levels: Int { nests_within(step, levels) == (result <= levels) }
 
   match step {
-    :found(_) | :missing | :call(_) => 0
-    :check(_, next) => max(1, nesting(next))
+    :found(_) | :matched(_) | :missing | :call(_) => 0
+    :check(_, _, next) => max(1, nesting(next))
     :switch(_, cases, otherwise) => {
       var deepest = max(1, nesting(otherwise))
       for case in cases { deepest = max(deepest, 1 + nesting(case.body)) }
@@ -283,8 +283,8 @@ fn comparisons(step: Step) -> Int {
   claim result == comparison_count(step)
 
   match step {
-    :found(_) | :missing | :call(_) => 0
-    :check(tests, next) => tests.size + comparisons(next)
+    :found(_) | :matched(_) | :missing | :call(_) => 0
+    :check(tests, _, next) => tests.size + comparisons(next)
     :switch(_, cases, otherwise) => {
       var total = cases.size + comparisons(otherwise)
       for case in cases { total += comparisons(case.body) }

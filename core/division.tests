@@ -4,8 +4,8 @@ import ./tree
 // Lists how deep each of a step's comparisons is.
 fn comparison_depths(step: Step, depth: Int = 1) -> List<Int> {
   match step {
-    :found(_) | :missing | :call(_) => []
-    :check(tests, next) => tests.map(_ => depth) + comparison_depths(next, depth)
+    :found(_) | :matched(_) | :missing | :call(_) => []
+    :check(tests, _, next) => tests.map(_ => depth) + comparison_depths(next, depth)
     :switch(_, cases, otherwise) => {
       inner = cases.flat_map(case => comparison_depths(case.body, depth + 1))
       cases.map(_ => depth) + inner + comparison_depths(otherwise, depth)
@@ -54,11 +54,20 @@ test "a function is divided only once it's over a limit" (first: Word, others: L
 test "the largest case is the one that moves to a helper" {
   whole = tree.build(named(["a", "while", "for"]), false)
   program = divide(whole, Limits { max_comparisons: 8 })
-  expect program.helpers.size == 1 and program.helpers[0] is :check(_, :found("while"))
+  expect program.helpers.size == 1 and program.helpers[0] is :check(_, none, :found("while"))
 }
 
 test "the largest limits divide nothing" {
   whole = tree.build(named(["if", "in", "else"]), false)
   limits = Limits { max_nesting: Int.max_value(), max_comparisons: Int.max_value() }
   expect divide(whole, limits) == Program { helpers: [], entry: whole }
+}
+
+test "each part of a divided check returns the same match if its test fails" {
+  shorter = Match { result: "a", length: 1, characters: 1 }
+  tests: List<Test> = [:length_at_least(3), :byte_is(1, :exactly('b')), :byte_is(2, :exactly('c'))]
+  whole = Step.check(tests, shorter, :matched(Match { result: "abc", length: 3, characters: 3 }))
+  program = divide(whole, Limits { max_comparisons: 1 })
+  (input, answer) = each(("ab", "a 1"), ("axc", "a 1"), ("abx", "a 1"), ("abc", "abc 3"))
+  expect program.helpers.size == 2 and interpret(program.entry, input, program.helpers) == answer
 }

@@ -43,8 +43,8 @@ proof fn ignores_later_helpers(step: Step, count: Int, a: Run, b: Run) {
   claim outcome(step, a) == outcome(step, b)
 
   match step {
-    :found(_) | :missing | :call(_) => {}
-    :check(_, next) => ignores_later_helpers(next, count, a, b)
+    :found(_) | :matched(_) | :missing | :call(_) => {}
+    :check(_, _, next) => ignores_later_helpers(next, count, a, b)
     :switch(_, cases, otherwise) => {
       ignores_later_helpers(otherwise, count, a, b)
       prove every case in cases { outcome(case.body, a) == outcome(case.body, b) } by {
@@ -90,8 +90,8 @@ proof fn looks_ignore_later_helpers(step: Step, count: Int, a: Watch, b: Watch) 
   claim looks(step, a) == looks(step, b)
 
   match step {
-    :found(_) | :missing | :call(_) => {}
-    :check(_, next) => looks_ignore_later_helpers(next, count, a, b)
+    :found(_) | :matched(_) | :missing | :call(_) => {}
+    :check(_, _, next) => looks_ignore_later_helpers(next, count, a, b)
     :switch(_, cases, otherwise) => {
       looks_ignore_later_helpers(otherwise, count, a, b)
       prove every case in cases { looks(case.body, a) == looks(case.body, b) } by {

@@ -1,6 +1,6 @@
 // How often the generated code looks at one byte, for the claims. None of this is compiled.
 import ./meaning { selects }
-import ./steps { Program, Step, Subject }
+import ./steps { Program, Step, Subject, Test }
 
 // One call of the generated function, the position that's being watched, and how often each helper
 // looks at it.
@@ -10,13 +10,17 @@ pub spec fn is_watched(subject: Subject, watch: Watch) -> Bool {
   subject is :byte(position) and position == watch.position
 }
 
+pub spec fn looks_at(test: Test, watch: Watch) -> Bool {
+  test is :byte_is(position, _) and position == watch.position
+}
+
 // A switch looks at its subject once. A failed test counts as if the code had gone on past it, so
 // this may be too high, but is never too low.
 pub spec fn looks(step: Step, watch: Watch) -> Int {
   match step {
-    :found(_) | :missing => 0
+    :found(_) | :matched(_) | :missing => 0
     :call(index) => if index < watch.by_helpers.size { watch.by_helpers[index] } else { 0 }
-    :check(tests, next) => tests.count(test => test.position == watch.position) + looks(next, watch)
+    :check(tests, _, next) => tests.count(test => looks_at(test, watch)) + looks(next, watch)
     :switch(subject, cases, otherwise) => {
       here = if is_watched(subject, watch) { 1 } else { 0 }
       match cases.find_where(case => selects(case.label, subject, watch.input)) {
@@ -49,8 +53,8 @@ pub spec fn looks_only_once(program: Program) -> Bool {
 // Whether no switch on a byte has more than that many cases.
 pub spec fn switches_within(step: Step, width: Int) -> Bool {
   match step {
-    :found(_) | :missing | :call(_) => true
-    :check(_, next) => switches_within(next, width)
+    :found(_) | :matched(_) | :missing | :call(_) => true
+    :check(_, _, next) => switches_within(next, width)
     :switch(subject, cases, otherwise) => (subject is :length or cases.size <= width)
       and switches_within(otherwise, width)
       and every case in cases { switches_within(case.body, width) }

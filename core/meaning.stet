@@ -1,8 +1,8 @@
 // What the generated code does and how large it is, for the claims. None of this is compiled.
-import ./steps { Case, Pattern, Program, Step, Subject, Test }
+import ./steps { Case, Match, Pattern, Program, Step, Subject, Test }
 
 // A fault is a read past the end of the input, or a call of a helper that isn't there.
-pub spec type Outcome = answer(Text) | default | fault
+pub spec type Outcome = answer(Text) | matched(Match) | default | fault
 
 // One call of the generated function: its input, and what each helper returns for that input.
 pub spec data Run { input: List<u8>, returns: List<Outcome> }
@@ -29,16 +29,35 @@ pub spec fn selects(label: Pattern, subject: Subject, input: [u8]) -> Bool {
 }
 
 pub spec fn passes(test: Test, input: [u8]) -> Bool {
-  test.position < input.size and accepts(test.expected, input[test.position])
+  match test {
+    :byte_is(position, expected) => position < input.size and accepts(expected, input[position])
+    :length_at_least(length) => input.size >= length
+  }
+}
+
+pub spec fn subject_of(test: Test) -> Subject {
+  match test {
+    :byte_is(position, _) => :byte(position)
+    :length_at_least(_) => :length
+  }
+}
+
+pub spec fn match_or_default(found: Match?) -> Outcome {
+  if found is some(word) { :matched(word) } else { :default }
 }
 
 pub spec fn outcome(step: Step, run: Run) -> Outcome {
   match step {
     :found(result) => :answer(result)
+    :matched(word) => :matched(word)
     :missing => :default
     :call(index) => if index < run.returns.size { run.returns[index] } else { :fault }
-    :check(tests, next) => match tests.find_where(test => not passes(test, run.input)) {
-      some(at) => if tests[at].position < run.input.size { :default } else { :fault }
+    :check(tests, fallback, next) => match tests.find_where(test => not passes(test, run.input)) {
+      some(at) => if can_read(subject_of(tests[at]), run.input) {
+        match_or_default(fallback)
+      } else {
+        :fault
+      }
       none => outcome(next, run)
     }
     :switch(subject, cases, otherwise) => {
@@ -68,9 +87,9 @@ pub spec fn program_outcome(program: Program, input: [u8]) -> Outcome {
 // Whether the step calls only the first `count` helpers.
 pub spec fn calls_only_first(step: Step, count: Int) -> Bool {
   match step {
-    :found(_) | :missing => true
+    :found(_) | :matched(_) | :missing => true
     :call(index) => index < count
-    :check(_, next) => calls_only_first(next, count)
+    :check(_, _, next) => calls_only_first(next, count)
     :switch(_, cases, otherwise) => calls_only_first(otherwise, count)
       and every case in cases { calls_only_first(case.body, count) }
   }
@@ -84,8 +103,8 @@ pub proof fn more_helpers(step: Step, fewer: Int, more: Int) {
 // Whether a compiler would take the step: no branch is empty, and no value matches two cases.
 pub spec fn is_well_formed(step: Step) -> Bool {
   match step {
-    :found(_) | :missing | :call(_) => true
-    :check(tests, next) => tests.size > 0 and is_well_formed(next)
+    :found(_) | :matched(_) | :missing | :call(_) => true
+    :check(tests, _, next) => tests.size > 0 and is_well_formed(next)
     :switch(_, cases, otherwise) => cases.size > 0
       and are_distinct(cases)
       and is_well_formed(otherwise)
@@ -111,8 +130,8 @@ spec fn overlap(a: Pattern, b: Pattern) -> Bool {
 // Whether the step has at most that many branches inside one another.
 pub spec fn nests_within(step: Step, levels: Int) -> Bool {
   match step {
-    :found(_) | :missing | :call(_) => levels >= 0
-    :check(_, next) => levels >= 1 and nests_within(next, levels)
+    :found(_) | :matched(_) | :missing | :call(_) => levels >= 0
+    :check(_, _, next) => levels >= 1 and nests_within(next, levels)
     :switch(_, cases, otherwise) => levels >= 1
       and nests_within(otherwise, levels)
       and every case in cases { nests_within(case.body, levels - 1) }
@@ -128,8 +147,8 @@ pub spec fn comparison_count(step: Step) -> Int {
   claim result >= 0
 
   match step {
-    :found(_) | :missing | :call(_) => 0
-    :check(tests, next) => tests.size + comparison_count(next)
+    :found(_) | :matched(_) | :missing | :call(_) => 0
+    :check(tests, _, next) => tests.size + comparison_count(next)
     :switch(_, cases, otherwise) =>
       cases.size + cases.sum(case => comparison_count(case.body)) + comparison_count(otherwise)
   }

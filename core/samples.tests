@@ -1,5 +1,5 @@
 // What the tests share: small vocabularies, a plain lookup, and a way to run steps.
-import ./steps { Pattern, Step }
+import ./steps { Match, Pattern, Step, Test }
 import ./tree { Keyword }
 
 // With so few bytes, words often share some. `@` and the backtick differ in the same bit as the two
@@ -64,14 +64,27 @@ pub fn plain_lookup(keywords: [Keyword], input: [u8], ignore_case: Bool) -> Text
   keywords.first_where(keyword => count_as_equal(keyword.word, input, ignore_case))?.result
 }
 
+// How the tests write a longest match's answer.
+pub fn answer_of(result: Str, length: Size) -> Text { "{result} {length}" }
+
+fn shown(word: Match) -> Text { answer_of(word.result, word.length) }
+
+fn passes(test: Test, input: [u8]) -> Bool {
+  match test {
+    :byte_is(position, expected) => matches(expected, input[position])
+    :length_at_least(length) => input.size >= length
+  }
+}
+
 // Does what the generated code would. A read past the end of the input panics.
 pub fn interpret(step: Step, input: [u8], helpers: [Step] = []) -> Text? {
   match step {
     :found(result) => result
+    :matched(word) => shown(word)
     :missing => none
     :call(index) => interpret(helpers[index], input, helpers[..index])
-    :check(tests, next) => {
-      if tests.any(test => not matches(test.expected, input[test.position])) { return none }
+    :check(tests, fallback, next) => {
+      if tests.any(test => not passes(test, input)) { return fallback.map(shown) }
       interpret(next, input, helpers)
     }
     :switch(subject, cases, otherwise) => {

@@ -8,15 +8,21 @@ pub type SmallLetter = u8 where 'a' <= it <= 'z'
 // What a length or a byte is compared with.
 pub type Pattern = exactly(Int) | either_case(SmallLetter)
 
-pub data Test { position: Size, expected: Pattern }
+// What has to be true of the input for a check to go on.
+pub type Test = byte_is(Size, Pattern) | length_at_least(Size)
+
 pub data Case { label: Pattern, body: Step }
+
+// A word that the input starts with: its result, and how long it is in bytes and in characters.
+pub data Match { result: Text, length: Size, characters: Size }
 
 // Every step ends by returning from the generated function, so no case falls through to the next.
 pub type Step =
   | found(Text)
+  | matched(Match)
   | missing
-  // Returns the default if a test fails, and otherwise goes on to the step.
-  | check(List<Test>, Step)
+  // Goes on to the step unless a test fails. Then it returns the match, or with none the default.
+  | check(List<Test>, Match?, Step)
   // Goes on to the step if no case matches.
   | switch(Subject, List<Case>, Step)
   // Returns what the helper at this index returns.

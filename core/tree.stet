@@ -1,7 +1,7 @@
 // Decides which branches recognize a list of keywords.
 part tree_proofs
 
-import ./looks { Watch, is_watched, looks, switches_within }
+import ./looks { Watch, is_watched, looks, looks_at, switches_within }
 import ./meaning {
   Run, Outcome, accepts, are_distinct, calls_only_first, can_read, is_well_formed, outcome, passes,
   selects,
@@ -186,13 +186,13 @@ fn Vocabulary.separate(self, candidates: [Size], unread: [Size]) -> Step fails C
   var tests = List<Test>(), telling = List<Size>()
   for at, position in unread {
     invariant every watch: Watch {
-      tests.count(test => test.position == watch.position) + times_in(telling, watch)
+      tests.count(test => looks_at(test, watch)) + times_in(telling, watch)
         == times_in(unread[..at], watch)
     }
 
     byte = @byte(candidates[0], position)
     if candidates.all(index => @byte(index, position) == byte) {
-      tests.push(Test { position, expected: @pattern(byte) })
+      tests.push(:byte_is(position, @pattern(byte)))
     } else {
       telling.push(position)
     }
@@ -205,11 +205,11 @@ fn Vocabulary.separate(self, candidates: [Size], unread: [Size]) -> Step fails C
     @split(candidates, telling)
   }
 
-  prove every run: Run { @decides(:check(tests, next), candidates, unread, run) } by {
+  prove every run: Run { @decides(:check(tests, none, next), candidates, unread, run) } by {
     @tests_first(tests, next, candidates, unread, telling, run)
   }
 
-  if tests.is_empty() { next } else { :check(tests, next) }
+  if tests.is_empty() { next } else { :check(tests, none, next) }
 }
 
 // Switches on the position that separates the candidates best.

@@ -104,7 +104,7 @@ test "a byte that all the candidates share is tested once" {
     Case { label: :exactly('n'), body: :found("in") },
   ]
   expect after_length(["in", "if"])
-    == :check([Test { position: 0, expected: :exactly('i') }], :switch(:byte(1), cases, :missing))
+    == :check([:byte_is(0, :exactly('i'))], none, :switch(:byte(1), cases, :missing))
 }
 
 fn pairs_apart(words: [List<u8>], position: Size) -> Int {
@@ -115,7 +115,7 @@ fn pairs_apart(words: [List<u8>], position: Size) -> Int {
 // the words that get that far.
 fn check_positions(step: Step, words: [List<u8>]) {
   match step {
-    :check(_, next) => check_positions(next, words)
+    :check(_, _, next) => check_positions(next, words)
     :switch(subject, cases, _) => {
       :byte(chosen) = subject else panic("the length is only looked at first")
       scores = List.filled_by(words[0].size, position => pairs_apart(words, position))

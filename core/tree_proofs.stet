@@ -47,12 +47,12 @@ spec fn Vocabulary.clash(self, conflict: Conflict, candidates: [Size], positions
     and @keywords[conflict.first].result != @keywords[conflict.second].result
 }
 
-// Whether the test is for a byte that every candidate has.
-spec fn Vocabulary.is_shared(self, test: Test, candidates: [Size]) -> Bool {
-  every index in candidates {
+// Whether the test is for a byte that every candidate has, at one of the positions.
+spec fn Vocabulary.is_shared(self, test: Test, candidates: [Size], positions: [Size]) -> Bool {
+  test is :byte_is(position, expected) and positions.has(position) and every index in candidates {
     index < @keywords.size
-      and test.position < @keywords[index].word.size
-      and test.expected == @pattern(@byte(index, test.position))
+      and position < @keywords[index].word.size
+      and expected == @pattern(@byte(index, position))
   }
 }
 
@@ -113,13 +113,14 @@ proof fn Vocabulary.tests_first(
   run: Run,
 ) {
   require @can_compare(candidates, unread), every position in telling { unread.has(position) }
-  require every test in tests { unread.has(test.position) and @is_shared(test, candidates) }
+  require every test in tests { @is_shared(test, candidates, unread) }
   require every position in unread {
-    telling.has(position) or any test in tests { test.position == position }
+    telling.has(position)
+      or any test in tests { test is :byte_is(tested, _) and tested == position }
   }
 
   require @decides(next, candidates, telling, run)
-  claim @decides(:check(tests, next), candidates, unread, run)
+  claim @decides(:check(tests, none, next), candidates, unread, run)
 }
 
 proof fn Vocabulary.one_more_position(

@@ -1,5 +1,5 @@
 // Writes a program's steps in a target's syntax.
-import ../core/steps { Case, Pattern, Program, Step, Subject, Test }
+import ../core/steps { Case, Match, Pattern, Program, Step, Subject, Test }
 import ./syntax { Templates }
 import ./template { Slot, Template, Writer }
 
@@ -40,11 +40,12 @@ fn Printer.function(self, edit writer: Writer, template: Template, number: Int, 
 fn Printer.step(self, edit writer: Writer, step: Step) {
   match step {
     :found(result) => @answer(edit writer, result)
-    :missing => @answer(edit writer, @default)
+    :matched(word) => @matched(edit writer, word)
+    :missing => @missing(edit writer)
     :call(index) => @call(edit writer, index + 1)
-    :check(tests, next) => {
+    :check(tests, fallback, next) => {
       for some_tests in tests.chunks(tests_per_guard) {
-        @guard(edit writer, some_tests)
+        @guard(edit writer, some_tests, fallback)
         writer.end_line()
       }
 
@@ -62,6 +63,18 @@ fn Printer.answer(self, edit writer: Writer, value: Str) {
   writer.expand(@templates.answer, (edit out, _) => out.add(value))
 }
 
+fn Printer.matched(self, edit writer: Writer, word: Match) {
+  writer.expand(@templates.result, (edit out, slot) => match slot {
+    :name => out.add(@name)
+    :value => out.add(word.result)
+    else => out.add("{word.length}")
+  })
+}
+
+fn Printer.missing(self, edit writer: Writer) {
+  @matched(edit writer, Match { result: @default, length: 0, characters: 0 })
+}
+
 fn Printer.call(self, edit writer: Writer, number: Int) {
   writer.expand(@templates.answer, (edit value, _) => {
     value.expand(@templates.call, (edit out, slot) => {
@@ -70,10 +83,13 @@ fn Printer.call(self, edit writer: Writer, number: Int) {
   })
 }
 
-// Writes an `if` that returns the default unless all the tests pass.
-fn Printer.guard(self, edit writer: Writer, tests: [Test]) {
+// Writes an `if` that returns the fallback, or else the default, unless all the tests pass.
+fn Printer.guard(self, edit writer: Writer, tests: [Test], fallback: Match?) {
   writer.expand(@templates.guard, (edit out, slot) => {
-    if slot is :body { return @answer(edit out, @default) }
+    if slot is :body {
+      return if fallback is some(word) { @matched(edit out, word) } else { @missing(edit out) }
+    }
+
     for index, test in tests {
       if index > 0 {
         out.expand(@templates.either, (edit _, _) => {})
@@ -85,15 +101,21 @@ fn Printer.guard(self, edit writer: Writer, tests: [Test]) {
 }
 
 fn Printer.mismatch(self, edit writer: Writer, test: Test) {
-  template = match test.expected {
+  match test {
+    :byte_is(position, expected) => @differs(edit writer, position, expected)
+    :length_at_least(length) => writer.expand(@templates.shorter, (edit out, slot) => {
+      if slot is :subject { @subject(edit out, :length) } else { out.add("{length}") }
+    })
+  }
+}
+
+fn Printer.differs(self, edit writer: Writer, position: Size, expected: Pattern) {
+  template = match expected {
     :exactly(_) => @templates.differs
     :either_case(_) => @templates.letter_differs
   }
 
-  writer.expand(
-    template,
-    (edit out, slot) => @operand(edit out, slot, :byte(test.position), test.expected),
-  )
+  writer.expand(template, (edit out, slot) => @operand(edit out, slot, :byte(position), expected))
 }
 
 fn Printer.switch(self, edit writer: Writer, subject: Subject, cases: [Case]) {

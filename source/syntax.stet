@@ -38,9 +38,22 @@ pub data Syntax {
   letter_differs: Text,
   // What goes between two conditions, for one that's true if either is.
   either: Text,
+
+  // The rest are only for a longest match, and a syntax that's never used for one can leave them
+  // out.
+
+  // These three take the place of `function`, `helper` and `call`, and pass a length back too.
+  longest_function: Text = "",
+  longest_helper: Text = "",
+  longest_call: Text = "",
+  // A statement that returns `${value}` and its `${length}`. It may use `${name}`. What a helper
+  // gave is still returned by `answer`.
+  longest_answer: Text = "",
+  // A condition that the length, which is `${subject}`, is less than `${value}`.
+  shorter: Text = "",
 }
 
-// A Syntax whose templates have been read and checked.
+// The templates of a Syntax for one kind of lookup, which have been read and checked.
 pub type Templates {
   pub readonly file: Template,
   pub readonly function: Template,
@@ -57,6 +70,9 @@ pub type Templates {
   pub readonly differs: Template,
   pub readonly letter_differs: Template,
   pub readonly either: Template,
+  // Returns a result or the default, where `answer` returns what a helper gave.
+  pub readonly result: Template,
+  pub readonly shorter: Template,
 }
   // The printer has a value for a number, and the two cases of a letter, but never both.
   claim @case.uses_only([:subject, :value, :body]) and @differs.uses_only([:subject, :value])
@@ -84,6 +100,20 @@ pub fn read_templates(syntax: Syntax) -> Templates fails BadTemplate {
     differs: parse("differs", syntax.differs, [:subject, :value]),
     letter_differs: parse_for_letter("letter_differs", syntax.letter_differs, [:subject]),
     either: parse("either", syntax.either, []),
+    result: parse("answer", syntax.answer, [:value]),
+    // A lookup of the whole input has no such condition.
+    shorter: Template.blank(),
+  }
+}
+
+pub fn read_longest_templates(syntax: Syntax) -> Templates fails BadTemplate {
+  Templates {
+    ..read_templates(syntax),
+    function: parse("longest_function", syntax.longest_function, [:body], [:name, :type]),
+    helper: parse("longest_helper", syntax.longest_helper, [:number, :body], [:name, :type]),
+    call: parse("longest_call", syntax.longest_call, [:number], [:name]),
+    result: parse("longest_answer", syntax.longest_answer, [:value, :length], [:name]),
+    shorter: parse("shorter", syntax.shorter, [:subject, :value]),
   }
 }
 

@@ -14,6 +14,7 @@ pub type Slot =
   | lower
   | upper
   | character
+  | length
 
 // A slot keeps the indentation of its line, for the later lines of whatever fills it. Any template
 // may use `${fresh}`, which the writer fills in by itself.
@@ -59,6 +60,8 @@ pub fn parse(field: Str, text: Str, required: [Slot], optional: [Slot] = []) -> 
 
   template
 }
+
+pub fn Template.blank() -> Template { Template { pieces: [] } }
 
 pub fn Template.has(self, slot: Slot) -> Bool {
   @pieces.any(piece => piece is :slot(used, _) and used == slot)
