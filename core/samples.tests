@@ -26,6 +26,24 @@ pub fn CrowdedWord.symbols(self) -> Word {
   @is_letter.map(is_letter => if is_letter { Symbol.capital_z } else { Symbol.at_sign })
 }
 
+// The words and some of their starts, since drawn words seldom begin with one another.
+pub data Family { word: CrowdedWord, tail: Word, has_start: [Bool; 6] }
+
+pub fn words_of(families: [Family]) -> List<Word> {
+  var words = List<Word>()
+  for family in families {
+    whole = family.word.symbols() + family.tail.first_items(1)
+    words.push(family.tail)
+    for size, is_listed in family.has_start {
+      if is_listed { words.push(whole.first_items(size)) }
+    }
+  }
+
+  words
+}
+
+pub type Families = List<Family> where it.size <= 4
+
 pub fn spell(word: Word) -> List<u8> { word.map(symbol => symbol.byte) }
 
 // Gives each word a result that only its equals share.
@@ -55,6 +73,12 @@ pub fn near_misses(keywords: [Keyword]) -> List<List<u8>> {
   inputs
 }
 
+// Those, and each start of a word.
+pub fn near_starts(keywords: [Keyword]) -> List<List<u8>> {
+  starts = keywords.flat_map(each => List.filled_by(each.word.size, size => copy each.word[..size]))
+  near_misses(keywords) + starts
+}
+
 pub fn count_as_equal(a: [u8], b: [u8], ignore_case: Bool) -> Bool {
   if ignore_case { a.equals_no_case_ascii(b) } else { a == b }
 }
@@ -62,6 +86,15 @@ pub fn count_as_equal(a: [u8], b: [u8], ignore_case: Bool) -> Bool {
 // The model, which searches the list from its start.
 pub fn plain_lookup(keywords: [Keyword], input: [u8], ignore_case: Bool) -> Text? {
   keywords.first_where(keyword => count_as_equal(keyword.word, input, ignore_case))?.result
+}
+
+// The model of a longest match, which tries every word in the list.
+pub fn plain_longest(keywords: [Keyword], input: [u8], ignore_case: Bool) -> Keyword? {
+  keywords
+    .filter(
+      keyword => count_as_equal(keyword.word, input.first_items(keyword.word.size), ignore_case)
+    )
+    .max_by(keyword => keyword.word.size)
 }
 
 // How the tests write a longest match's answer.

@@ -164,7 +164,7 @@ fn find_repeats(keywords: [Keyword], ignore_case: Bool) -> Set<Size> {
   repeats
 }
 
-fn folded(word: [u8], ignore_case: Bool) -> List<u8> {
+pub fn folded(word: [u8], ignore_case: Bool) -> List<u8> {
   if ignore_case { word.lower_ascii() } else { word }
 }
 
@@ -287,8 +287,11 @@ inline fn Vocabulary.byte(self, index: Size, position: Size) -> u8 {
   if @ignore_case { byte.lower_ascii() } else { byte }
 }
 
-fn Vocabulary.pattern(self, byte: u8) -> Pattern {
-  if @ignore_case and byte is 'a'..='z' { :either_case(byte) } else { :exactly(byte) }
+fn Vocabulary.pattern(self, byte: u8) -> Pattern { pattern_of(byte, @ignore_case) }
+
+// Returns what matches a byte of a folded word.
+pub fn pattern_of(byte: u8, ignore_case: Bool) -> Pattern {
+  if ignore_case and byte is 'a'..='z' { :either_case(byte) } else { :exactly(byte) }
 }
 
 // The cases are sorted so that the order of the keywords makes no difference to the code.

@@ -1,0 +1,65 @@
+import ./division { Limits }
+import ./samples {
+  Families, SmallLimit, Word, answer_of, count_as_equal, interpret, named, near_starts,
+  plain_longest, spell, vocabulary, words_of,
+}
+
+test "the steps agree with a search of the list, whole or divided" (
+  families: Families,
+  ignore_case: Bool,
+  max_nesting: SmallLimit,
+  max_comparisons: SmallLimit,
+) {
+  keywords = vocabulary(words_of(families), ignore_case)
+  whole = build(keywords, ignore_case)
+  program = division.divide(whole, Limits { max_nesting, max_comparisons })
+  for input in near_starts(keywords) {
+    longest = plain_longest(keywords, input, ignore_case)
+    expected = longest.map(keyword => answer_of(keyword.result, keyword.word.size))
+    expect interpret(whole, input) == expected
+    expect interpret(program.entry, input, program.helpers) == expected
+  }
+}
+
+test "neither the order of the list nor a repeat changes a longest match" (
+  families: Families,
+  again: Size,
+  ignore_case: Bool,
+) {
+  keywords = vocabulary(words_of(families), ignore_case)
+  expect build(keywords.reversed() + keywords.first_items(again), ignore_case)
+    == build(keywords, ignore_case)
+}
+
+test "a longest match refuses the lists that a lookup of the whole input does" (
+  listed: List<(Word, Bool)>,
+  ignore_case: Bool,
+) {
+  keywords = listed.map(((word, result)) => Keyword(spell(word), "{result}"))
+  _ = build(keywords, ignore_case) catch conflict {
+    (a, b) = (keywords[conflict.first], keywords[conflict.second])
+    expect conflict.first < conflict.second
+      and count_as_equal(a.word, b.word, ignore_case)
+      and a.result != b.result
+    expect tree.build(keywords, ignore_case) fails Conflict { .. }
+    return
+  }
+
+  _ = tree.build(keywords, ignore_case)
+}
+
+expect build([], false) == :missing
+expect build(named([""]), false) == :matched(Match { result: "", length: 0, characters: 0 })
+
+test "a character counts as one, even if the word has only its start" {
+  (word, characters) = each(("a", 1), ("é", 1), ("a≤b", 3), ("\u{1f600}\u{7ff}", 2))
+  expect match_of(Keyword(word, "1")).characters == characters
+  expect match_of(Keyword(word.bytes + [0xe2, 0x89], "1")).characters == characters + 1
+}
+
+test "the length is tested once for the bytes that every candidate has" {
+  :check(tests, none, :switch(:byte(0), cases, :missing)) =
+    build(named(["if", "do"]), false) else panic("expected a check and a switch")
+  expect tests == [:length_at_least(2)]
+  expect cases.all(case => case.body is :check([:byte_is(1, _)], none, :matched(_)))
+}
