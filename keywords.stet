@@ -1,17 +1,19 @@
 // Generates the source of a function that recognizes a fixed set of strings, by branching on their
-// lengths and their most telling positions. The function needs no table, and no work at startup.
+// lengths and their most telling positions, or that finds the longest of them at the start of its
+// input. The function needs no table, and no work at startup.
 
 pub module
 
 must only panic explicitly
 
 import ./core/division { fits }
+import ./core/longest
 import ./core/looks { looks_only_once, switches_within }
 import ./core/meaning { is_well_formed, program_outcome }
 import ./core/steps { Program }
 import ./core/tree { is_conflict, is_consistent, same_word }
 import ./source/printing { Printer }
-import ./source/syntax as syntaxes
+import ./source/syntax as syntaxes { Templates }
 import ./source/template
 
 pub type Keyword = tree.Keyword
@@ -49,15 +51,28 @@ pub fn generate(lookup: Lookup, syntax: Syntax, limits: Limits = Limits {}) -> T
   claim terminates
   claim never panics except ["deep recursion"]
 
+  templates = syntaxes.read_templates(syntax)
+  lookup.print(templates, plan(lookup.keywords, lookup.ignore_case, limits))
+}
+
+// Like `generate`, but the function finds the longest keyword that its input starts with, and gives
+// that word's length as well as its result. With no match, those are 0 and the default.
+pub fn generate_longest(lookup: Lookup, syntax: Syntax, limits: Limits = Limits {}) -> Text
+    fails Conflict | BadTemplate {
+  templates = syntaxes.read_longest_templates(syntax)
+  lookup.print(templates, plan_longest(lookup.keywords, lookup.ignore_case, limits))
+}
+
+fn Lookup.print(self, take templates: Templates, program: Program) -> Text {
   printer = Printer {
-    templates: syntaxes.read_templates(syntax),
-    name: lookup.name,
-    result_type: lookup.result_type,
-    default: lookup.default,
-    fresh: lookup.fresh_name(),
+    templates,
+    name: @name,
+    result_type: @result_type,
+    default: @default,
+    fresh: @fresh_name(),
   }
 
-  printer.print(plan(lookup.keywords, lookup.ignore_case, limits))
+  printer.print(program)
 }
 
 // Returns `kw`, with as many zeros after it as it takes to be nowhere in the caller's code. Case is
@@ -140,4 +155,9 @@ fn plan(keywords: [Keyword], ignore_case: Bool, limits: Limits) -> Program fails
   claim never panics except ["deep recursion"]
 
   division.divide(tree.build(keywords, ignore_case), limits)
+}
+
+// The same, for a longest match.
+fn plan_longest(keywords: [Keyword], ignore_case: Bool, limits: Limits) -> Program fails Conflict {
+  division.divide(longest.build(keywords, ignore_case), limits)
 }

@@ -125,3 +125,55 @@ test "a syntax that never looks at the subject, or at a letter, is refused" {
   folding = Syntax { ..basic, letter_differs: `upper(${subject}) <> ${upper}` }
   expect generate(Lookup { ..lookup, ignore_case: true }, folding).contains("upper(s[0+1]) <> 'A'")
 }
+
+const basic_longest = Syntax {
+  ..basic,
+  longest_function: "function $\{name}(s): $\{type}, size\n  $\{body}\nend",
+  longest_helper: "local function $\{name}$\{number}(s): $\{type}, size\n  $\{body}\nend",
+  longest_call: `both ${name}${number}(s)`,
+  longest_answer: `return ${value} and ${length}`,
+  shorter: `${subject} < ${value}`,
+}
+
+test "a longest match is written in the caller's syntax" {
+  lookup = lookup_of([Keyword("...", "DOTS"), Keyword(".", "DOT")])
+  expect generate_longest(lookup, basic_longest, Limits { max_comparisons: 4 }) == """
+    module find
+      local function find1(s): Token, size
+        if #s < 2 then return DOT and 1
+        if s[1+1] = '.'
+          if #s < 3 then return DOT and 1
+          if s[2+1] <> '.' then return DOT and 1
+          return DOTS and 3
+        return DOT and 1
+      end
+
+      function find(s): Token, size
+        if #s < 1 then return other and 0
+        if s[0+1] <> '.' then return other and 0
+        return both find1(s)
+      end
+    end
+
+    """
+}
+
+test "the templates for a longest match are needed only for one" {
+  lookup = lookup_of(named(["a"]))
+  expect generate_longest(lookup, basic) fails BadTemplate {
+    field: "longest_function",
+    problem: :lacks("body"),
+  }
+
+  expect generate(lookup, basic_longest) == generate(lookup, basic)
+  expect generate(lookup, Syntax { ..basic, shorter: `${` }) == generate(lookup, basic)
+}
+
+test "a longest match is refused for a conflict, which a word's start isn't" {
+  listed = [Keyword("order", "1"), Keyword("order by", "2"), Keyword("[", "3")]
+  _ = generate_longest(lookup_of(listed, ignore_case: true), basic_longest)
+
+  clashing = lookup_of(listed + [Keyword("ORDER", "4")], ignore_case: true)
+  expect generate_longest(clashing, basic_longest) fails Conflict { first: 0, second: 3 }
+  _ = generate_longest(Lookup { ..clashing, ignore_case: false }, basic_longest)
+}

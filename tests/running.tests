@@ -1,10 +1,14 @@
 // Runs the text that a caller gets, in a made-up language that takes a few lines to interpret. That
 // way it can be tried on drawn lists, and watched as it reads its input.
 import keywords { Keyword, Limits, Lookup, Syntax }
-import ../core/samples { CrowdedWord, SmallLimit, Word, near_misses, plain_lookup, vocabulary }
+import ../core/samples {
+  CrowdedWord, Families, SmallLimit, Word, answer_of, near_misses, near_starts, plain_longest,
+  plain_lookup, vocabulary, words_of,
+}
 import ../targets
 
-// A condition is like `@2:97,65`, which is true unless the byte at 2 is one of those.
+// A condition is like `@2:97,65`, which is true unless the byte at 2 is one of those. Its "or"
+// works out every condition, as some languages' does.
 const toy = Syntax {
   function: "function main\n $\{body}",
   helper: "function $\{number}\n $\{body}",
@@ -19,6 +23,11 @@ const toy = Syntax {
   differs: `${subject}:${value}`,
   letter_differs: `${subject}:${lower},${upper}`,
   either: "|",
+  longest_function: "function main\n $\{body}",
+  longest_helper: "function $\{number}\n $\{body}",
+  longest_call: `call ${number}`,
+  longest_answer: `return ${value} ${length}`,
+  shorter: `${subject}<${value}`,
 }
 
 // One call of a lookup, which counts how often it has read each byte.
@@ -43,6 +52,7 @@ fn Call.run(edit self, function: Str) -> Text {
       ["if", conditions] => goes_in = @any_holds(conditions)
       ["return", "call", helper] => return @run(helper)
       ["return", result] => return result
+      ["return", result, length] => return answer_of(result, number(length))
       else => break
     }
 
@@ -53,13 +63,21 @@ fn Call.run(edit self, function: Str) -> Text {
 }
 
 fn Call.any_holds(edit self, conditions: Str) -> Bool {
+  var any_held = false
   for condition in conditions.split('|') {
-    (subject, some(values)) = condition.cut(':') else panic("that's no condition")
-    if not is_among(@read(subject), values) { return true }
+    if @holds(condition) { any_held = true }
   }
 
-  false
+  any_held
 }
+
+fn Call.holds(edit self, condition: Str) -> Bool {
+  if condition.cut('<') is (subject, some(length)) { return @read(subject) < number(length) }
+  (subject, some(values)) = condition.cut(':') else panic("that's no condition")
+  not is_among(@read(subject), values)
+}
+
+fn number(digits: Str) -> Size { digits.to_int() else panic("that's no number") }
 
 // A read past the end of the input panics.
 fn Call.read(edit self, subject: Str) -> Int {
@@ -99,6 +117,35 @@ test "the text agrees with a search of the list, and reads a byte again only in 
       expect looks <= 1 or different_bytes(listed, position) > max_comparisons
     }
   }
+}
+
+test "so does a longest match's, which reads at most one byte beyond the longest word" (
+  families: Families,
+  ignore_case: Bool,
+  max_nesting: SmallLimit,
+  max_comparisons: SmallLimit,
+) {
+  listed = vocabulary(words_of(families), ignore_case)
+  limits = Limits { max_nesting, max_comparisons }
+  source = keywords.generate_longest(lookup_of(listed, ignore_case), toy, limits)
+  lines = source.lines()
+  for input in near_starts(listed) {
+    longer = input + "aZ".bytes
+    var call = Call(lines, longer)
+    expect call.run("main") == expected_longest(listed, longer, ignore_case)
+    for position, looks in call.looks {
+      expect looks <= 1 or different_bytes(listed, position) > max_comparisons
+      expect looks == 0 or listed.any(keyword => position <= keyword.word.size)
+    }
+
+    var cut_short = Call(lines, input)
+    expect cut_short.run("main") == expected_longest(listed, input, ignore_case)
+  }
+}
+
+fn expected_longest(listed: [Keyword], input: [u8], ignore_case: Bool) -> Text {
+  keyword = plain_longest(listed, input, ignore_case) else return answer_of("other", 0)
+  answer_of(keyword.result, keyword.word.size)
 }
 
 test "a switch on every byte reads it once, until it's divided" {
