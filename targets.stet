@@ -9,7 +9,7 @@ import ./keywords { Syntax }
 
 // For C99 or C++: `type name(const char *text, size_t size)`. The text needs no NUL at its end.
 // The parameters end in _, because a macro can paste together a name like kw_size that's in no
-// result.
+// result. A longest match takes a `size_t *length` too.
 pub const c: Syntax = Syntax {
   file: `
     #include <stddef.h>
@@ -52,9 +52,26 @@ pub const c: Syntax = Syntax {
   differs: `${subject} != ${value}`,
   letter_differs: `(${subject} | 32) != ${lower}`,
   either: " || ",
+  longest_function: `
+    ${type} ${name}(const char *${fresh}_text_, size_t ${fresh}_size_, size_t *${fresh}_length_) {
+      const unsigned char *${fresh} = (const unsigned char *)${fresh}_text_;
+      (void)${fresh}, (void)${fresh}_size_;
+      ${body}
+    }
+    `,
+  longest_helper: `
+    static ${type} ${name}_${fresh}_part${number}(const unsigned char *${fresh}, size_t ${fresh}_size_, size_t *${fresh}_length_) {
+      (void)${fresh}, (void)${fresh}_size_;
+      ${body}
+    }
+    `,
+  longest_call: `${name}_${fresh}_part${number}(${fresh}, ${fresh}_size_, ${fresh}_length_)`,
+  longest_answer: `{ *${fresh}_length_ = ${length}; return ${value}; }`,
+  shorter: `${subject} < ${value}`,
 }
 
-// For Go: `func name(text string) type`. The package clause is the caller's to add.
+// For Go: `func name(text string) type`. The package clause is the caller's to add. A longest
+// match takes a `length *int` too, since the type may already be several values.
 pub const go: Syntax = Syntax {
   function: "func $\{name}($\{fresh} string) $\{type} \{\n\t$\{body}\n}",
   // The name doesn't come first, or an exported lookup's helpers would be exported too.
@@ -71,10 +88,16 @@ pub const go: Syntax = Syntax {
   differs: `${subject} != ${value}`,
   letter_differs: `${subject}|32 != ${lower}`,
   either: " || ",
+  longest_function: "func $\{name}($\{fresh} string, $\{fresh}Length *int) $\{type} \{\n\t$\{body}\n}",
+  longest_helper: "func $\{fresh}$\{name}Part$\{number}($\{fresh} string, $\{fresh}Length *int) $\{type} \{\n\t$\{body}\n}",
+  longest_call: `${fresh}${name}Part${number}(${fresh}, ${fresh}Length)`,
+  longest_answer: "*$\{fresh}Length = $\{length}\nreturn $\{value}",
+  shorter: `${subject} < ${value}`,
 }
 
 // For Rust: `pub fn name(text: &[u8]) -> type`. The warnings that it allows come from a switch with
-// all 256 cases, and from an empty list.
+// all 256 cases, and from an empty list. A longest match returns `(type, usize)`, since with a
+// second reference for the length, a type like `&str` would need its lifetime written.
 pub const rust: Syntax = Syntax {
   function: `
     #[allow(unreachable_patterns, unused_variables)]
@@ -113,6 +136,27 @@ pub const rust: Syntax = Syntax {
   differs: `${subject} != ${value}`,
   letter_differs: `(${subject} | 32) != ${lower}`,
   either: " || ",
+  // Each result is the body of a function that returns the caller's type, as it is in a lookup of
+  // the whole input. Written straight into the tuple, it couldn't use `?` or `return`.
+  longest_function: `
+    #[allow(unreachable_patterns, unused_variables)]
+    pub fn ${name}(${fresh}: &[u8]) -> (${type}, usize) {
+        ${body}
+    }
+
+    fn ${name}_${fresh}_answer<T${fresh}>(${fresh}: fn() -> T${fresh}, ${fresh}_length: usize) -> (T${fresh}, usize) {
+        (${fresh}(), ${fresh}_length)
+    }
+    `,
+  longest_helper: `
+    #[allow(unreachable_patterns)]
+    fn ${name}_${fresh}_part${number}(${fresh}: &[u8]) -> (${type}, usize) {
+        ${body}
+    }
+    `,
+  longest_call: `${name}_${fresh}_part${number}(${fresh})`,
+  longest_answer: `return ${name}_${fresh}_answer(|| ${value}, ${length});`,
+  shorter: `${subject} < ${value}`,
 }
 
 // For Python 3.10 or later: `def name(text: str | bytes | bytearray | memoryview) -> type`. A str
@@ -152,4 +196,20 @@ pub const python: Syntax = Syntax {
   differs: `${subject} != ${value}`,
   letter_differs: `(${subject} | 32) != ${lower}`,
   either: " or ",
+  // The type has three quotes around it, since it may have quotes of its own.
+  longest_function: `
+    def ${name}(${fresh}: bytes) -> """tuple[${type}, int]""":
+        ${body}
+    `,
+  longest_helper: `
+    def _${name}_${fresh}_part${number}(${fresh}: bytes) -> """tuple[${type}, int]""":
+        ${body}
+    `,
+  longest_call: `_${name}_${fresh}_part${number}(${fresh})`,
+  // The result has a line to itself, so that a pair with no parentheses stays one value.
+  longest_answer: `
+    ${fresh}_result = ${value}
+    return ${fresh}_result, ${length}
+    `,
+  shorter: `${subject} < ${value}`,
 }

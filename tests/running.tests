@@ -170,6 +170,19 @@ test "each target reads its input in as many places as the made-up language does
   }
 }
 
+test "so does each target's longest match" (
+  families: Families,
+  ignore_case: Bool,
+  max_comparisons: SmallLimit,
+) {
+  lookup = lookup_of(vocabulary(words_of(families), ignore_case), ignore_case)
+  reads = keywords.generate_longest(lookup, toy, Limits { max_comparisons }).count("@")
+  for syntax in [targets.c, targets.go, targets.rust, targets.python] {
+    expect keywords.generate_longest(lookup, syntax, Limits { max_comparisons }).count("kw[")
+      == reads
+  }
+}
+
 // A helper that did it again would give the same answers, so no run of the code would show it.
 test "only Python's own function tests for a str and encodes it" (
   words: List<Word>,

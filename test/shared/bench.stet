@@ -6,7 +6,9 @@ import io
 import keywords { Limits, Lookup, Syntax }
 import ../../targets
 
-pub data Trial { lookup: Lookup, limits: Limits }
+pub type Kind = whole | longest
+
+pub data Trial { lookup: Lookup, limits: Limits, kind: Kind = :whole }
 
 // What every driver is asked, and what it has to answer, with a line for each input.
 pub data Exam { questions: Text, answers: Text }
@@ -69,8 +71,11 @@ fn Bench.try_rust(self) {
 
   _ = @run("rustc --edition 2021 -D warnings --crate-type lib lookups.rs")
 
-  // The object has no bitcode, which nm may be too old to read.
-  _ = @run("rustc --edition 2021 --crate-type lib --emit obj -C embed-bitcode=no lookups.rs")
+  // The object has no bitcode, which nm may be too old to read. Nor can it unwind, for which rustc
+  // would add a symbol of its own wherever there's a closure.
+  _ = @run(
+    "rustc --edition 2021 --crate-type lib --emit obj -C embed-bitcode=no -C panic=abort lookups.rs"
+  )
   exported = @run("nm --demangle --extern-only --defined-only --just-symbols lookups.o")
   check_exports("Rust", exported.lines().map(line => line.trim_prefix("lookups::")), names)
   _ = @run("rustc --edition 2021 -D warnings --extern lookups=liblookups.rlib main.rs -o rust")
@@ -96,7 +101,12 @@ fn Bench.sources(self, names: [Text], syntax: Syntax, result_type: Str) -> Text 
   var all = ""
   for index, trial in @trials {
     lookup = Lookup { ..copy trial.lookup, name: names[index], result_type }
-    all.add("{keywords.generate(lookup, syntax, trial.limits)}\n")
+    all.add(match trial.kind {
+      :whole => keywords.generate(lookup, syntax, trial.limits)
+      :longest => keywords.generate_longest(lookup, syntax, trial.limits)
+    })
+
+    all.add("\n")
   }
 
   all

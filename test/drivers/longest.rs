@@ -1,0 +1,16 @@
+// Reads lines of a longest match's index and an input in hex, and prints each result and length.
+use lookups::*;
+use std::io::{stdin, stdout, BufWriter, Write};
+
+fn main() {
+    let lookups: &[fn(&[u8]) -> (i32, usize)] = &[NAMES];
+    let mut out = BufWriter::new(stdout());
+    for line in stdin().lines() {
+        let line = line.unwrap();
+        let (index, hex) = line.split_once(':').unwrap();
+        let byte_at = |at: usize| u8::from_str_radix(&hex[at..at + 2], 16).unwrap();
+        let input: Vec<u8> = (0..hex.len()).step_by(2).map(byte_at).collect();
+        let (result, length) = lookups[index.parse::<usize>().unwrap()](&input);
+        writeln!(out, "{result} {length}").unwrap();
+    }
+}
