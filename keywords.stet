@@ -70,6 +70,7 @@ fn Lookup.print(self, take templates: Templates, program: Program) -> Text {
     result_type: @result_type,
     default: @default,
     fresh: @fresh_name(),
+    reach: longest.reach(@keywords),
   }
 
   printer.print(program)

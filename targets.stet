@@ -162,6 +162,7 @@ pub const rust: Syntax = Syntax {
 // For Python 3.10 or later: `def name(text: str | bytes | bytearray | memoryview) -> type`. A str
 // stands for its UTF-8 bytes. The caller's module may have its own `str` or `isinstance`, such as a
 // token or the lookup itself, so the annotation is quoted and the test of the type names neither.
+// A longest match takes a `start: int = 0` too, and returns `(result, length)`.
 pub const python: Syntax = Syntax {
   function: `
     def ${name}(${fresh}: "str | bytes | bytearray | memoryview") -> ${type}:
@@ -196,20 +197,28 @@ pub const python: Syntax = Syntax {
   differs: `${subject} != ${value}`,
   letter_differs: `(${subject} | 32) != ${lower}`,
   either: " or ",
-  // The type has three quotes around it, since it may have quotes of its own.
+  // Only the part of the text that's within reach is copied and encoded. The type has three quotes
+  // around it, since it may have quotes of its own.
   longest_function: `
-    def ${name}(${fresh}: bytes) -> """tuple[${type}, int]""":
+    def ${name}(${fresh}: "str | bytes | bytearray | memoryview", ${fresh}_start: "int" = 0) -> """tuple[${type}, int]""":
+        if ${fresh}_start < 0:
+            ${fresh}_start = 0 if ${fresh}_start < -len(${fresh}) else ${fresh}_start + len(${fresh})
+        ${fresh} = ${fresh}[${fresh}_start:${fresh}_start + ${reach}]
+        ${fresh}_is_str = "".__class__.__instancecheck__(${fresh})
+        if ${fresh}_is_str:
+            ${fresh} = ${fresh}.encode("utf-8", "surrogatepass")
         ${body}
     `,
   longest_helper: `
-    def _${name}_${fresh}_part${number}(${fresh}: bytes) -> """tuple[${type}, int]""":
+    def _${name}_${fresh}_part${number}(${fresh}: bytes, ${fresh}_is_str: "bool") -> """tuple[${type}, int]""":
         ${body}
     `,
-  longest_call: `_${name}_${fresh}_part${number}(${fresh})`,
+  longest_call: `_${name}_${fresh}_part${number}(${fresh}, ${fresh}_is_str)`,
   // The result has a line to itself, so that a pair with no parentheses stays one value.
   longest_answer: `
     ${fresh}_result = ${value}
     return ${fresh}_result, ${length}
     `,
+  text_length: `(${length}, ${characters})[${fresh}_is_str]`,
   shorter: `${subject} < ${value}`,
 }

@@ -15,6 +15,11 @@ pub fn build(keywords: [Keyword], ignore_case: Bool) -> Step fails Conflict {
   matcher.follow(List<Size>.filled_by(keywords.size, index => index), 0, 0, none)
 }
 
+// How many bytes at the start of the input can affect the answer.
+pub fn reach(keywords: [Keyword]) -> Int {
+  (keywords.map(keyword => keyword.word.size).max() else 0) + 1
+}
+
 fn refuse_conflicts(keywords: [Keyword]) fails Conflict {
   var firsts = Map<List<u8>, Size>()
   for second, keyword in keywords {

@@ -48,6 +48,7 @@ test "a longest match refuses the lists that a lookup of the whole input does" (
   _ = tree.build(keywords, ignore_case)
 }
 
+expect reach([]) == 1 and reach(named(["<<=", "<"])) == 4
 expect build([], false) == :missing
 expect build(named([""]), false) == :matched(Match { result: "", length: 0, characters: 0 })
 

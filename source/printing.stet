@@ -10,7 +10,14 @@ const tests_per_guard = 4
 const plain_characters =
   ascii_set_where(byte => byte is ' '..='~' and byte is not '"' | '\'' | '`' | '\\')
 
-pub data Printer { templates: Templates, name: Str, result_type: Str, default: Str, fresh: Str }
+pub data Printer {
+  templates: Templates,
+  name: Str,
+  result_type: Str,
+  default: Str,
+  fresh: Str,
+  reach: Int,
+}
 
 pub fn Printer.print(self, program: Program) -> Text {
   var writer = Writer(@fresh)
@@ -33,6 +40,7 @@ fn Printer.function(self, edit writer: Writer, template: Template, number: Int, 
     :name => out.add(@name)
     :type => out.add(@result_type)
     :number => out.add("{number}")
+    :reach => out.add("{@reach}")
     else => @step(edit out, body)
   })
 }
@@ -67,8 +75,18 @@ fn Printer.matched(self, edit writer: Writer, word: Match) {
   writer.expand(@templates.result, (edit out, slot) => match slot {
     :name => out.add(@name)
     :value => out.add(word.result)
-    else => out.add("{word.length}")
+    else => @match_length(edit out, word)
   })
+}
+
+fn Printer.match_length(self, edit writer: Writer, word: Match) {
+  if @templates.text_length is some(template) and word.characters != word.length {
+    writer.expand(template, (edit out, slot) => {
+      out.add("{if slot is :characters { word.characters } else { word.length }}")
+    })
+  } else {
+    writer.add("{word.length}")
+  }
 }
 
 fn Printer.missing(self, edit writer: Writer) {

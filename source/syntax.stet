@@ -42,13 +42,17 @@ pub data Syntax {
   // The rest are only for a longest match, and a syntax that's never used for one can leave them
   // out.
 
-  // These three take the place of `function`, `helper` and `call`, and pass a length back too.
+  // These three take the place of `function`, `helper` and `call`, and pass a length back too. The
+  // first may use `${reach}`, which is how many of the input's bytes can affect the answer.
   longest_function: Text = "",
   longest_helper: Text = "",
   longest_call: Text = "",
   // A statement that returns `${value}` and its `${length}`. It may use `${name}`. What a helper
   // gave is still returned by `answer`.
   longest_answer: Text = "",
+  // For a target that counts some inputs in characters, an expression for a match's length, which
+  // is `${length}` bytes or that many `${characters}`. It's used only where those differ.
+  text_length: Text? = none,
   // A condition that the length, which is `${subject}`, is less than `${value}`.
   shorter: Text = "",
 }
@@ -72,6 +76,7 @@ pub type Templates {
   pub readonly either: Template,
   // Returns a result or the default, where `answer` returns what a helper gave.
   pub readonly result: Template,
+  pub readonly text_length: Template?,
   pub readonly shorter: Template,
 }
   // The printer has a value for a number, and the two cases of a letter, but never both.
@@ -101,7 +106,8 @@ pub fn read_templates(syntax: Syntax) -> Templates fails BadTemplate {
     letter_differs: parse_for_letter("letter_differs", syntax.letter_differs, [:subject]),
     either: parse("either", syntax.either, []),
     result: parse("answer", syntax.answer, [:value]),
-    // A lookup of the whole input has no such condition.
+    // A lookup of the whole input has no use for the rest.
+    text_length: none,
     shorter: Template.blank(),
   }
 }
@@ -109,10 +115,13 @@ pub fn read_templates(syntax: Syntax) -> Templates fails BadTemplate {
 pub fn read_longest_templates(syntax: Syntax) -> Templates fails BadTemplate {
   Templates {
     ..read_templates(syntax),
-    function: parse("longest_function", syntax.longest_function, [:body], [:name, :type]),
+    function: parse("longest_function", syntax.longest_function, [:body], [:name, :type, :reach]),
     helper: parse("longest_helper", syntax.longest_helper, [:number, :body], [:name, :type]),
     call: parse("longest_call", syntax.longest_call, [:number], [:name]),
     result: parse("longest_answer", syntax.longest_answer, [:value, :length], [:name]),
+    text_length: syntax.text_length.map(
+      text => parse("text_length", text, [:characters], [:length])
+    ),
     shorter: parse("shorter", syntax.shorter, [:subject, :value]),
   }
 }

@@ -15,6 +15,8 @@ pub type Slot =
   | upper
   | character
   | length
+  | characters
+  | reach
 
 // A slot keeps the indentation of its line, for the later lines of whatever fills it. Any template
 // may use `${fresh}`, which the writer fills in by itself.

@@ -178,8 +178,9 @@ test "so does each target's longest match" (
   lookup = lookup_of(vocabulary(words_of(families), ignore_case), ignore_case)
   reads = keywords.generate_longest(lookup, toy, Limits { max_comparisons }).count("@")
   for syntax in [targets.c, targets.go, targets.rust, targets.python] {
-    expect keywords.generate_longest(lookup, syntax, Limits { max_comparisons }).count("kw[")
-      == reads
+    // Python first cuts out the part of the text that's within reach.
+    source = keywords.generate_longest(lookup, syntax, Limits { max_comparisons })
+    expect source.count("kw[") - source.count("kw[kw_start:") == reads
   }
 }
 
