@@ -56,11 +56,16 @@ pub fn generate(lookup: Lookup, syntax: Syntax, limits: Limits = Limits {}) -> T
 }
 
 // Like `generate`, but the function finds the longest keyword that its input starts with, and gives
-// that word's length as well as its result. With no match, those are 0 and the default.
-pub fn generate_longest(lookup: Lookup, syntax: Syntax, limits: Limits = Limits {}) -> Text
-    fails Conflict | BadTemplate {
+// that word's length as well as its result. With no match, those are 0 and the default. A word that
+// ends in one of the word bytes doesn't match if the input's next byte is one too.
+pub fn generate_longest(
+  lookup: Lookup,
+  syntax: Syntax,
+  limits: Limits = Limits {},
+  word_bytes: [u8] = [],
+) -> Text fails Conflict | BadTemplate {
   templates = syntaxes.read_longest_templates(syntax)
-  lookup.print(templates, plan_longest(lookup.keywords, lookup.ignore_case, limits))
+  lookup.print(templates, plan_longest(lookup.keywords, lookup.ignore_case, word_bytes, limits))
 }
 
 fn Lookup.print(self, take templates: Templates, program: Program) -> Text {
@@ -159,6 +164,7 @@ fn plan(keywords: [Keyword], ignore_case: Bool, limits: Limits) -> Program fails
 }
 
 // The same, for a longest match.
-fn plan_longest(keywords: [Keyword], ignore_case: Bool, limits: Limits) -> Program fails Conflict {
-  division.divide(longest.build(keywords, ignore_case), limits)
+fn plan_longest(keywords: [Keyword], ignore_case: Bool, word_bytes: [u8], limits: Limits) -> Program
+    fails Conflict {
+  division.divide(longest.build(keywords, ignore_case, word_bytes), limits)
 }

@@ -133,6 +133,7 @@ const basic_longest = Syntax {
   longest_call: `both ${name}${number}(s)`,
   longest_answer: `return ${value} and ${length}`,
   shorter: `${subject} < ${value}`,
+  between: `${subject} in ${low}..${high}`,
 }
 
 test "a longest match is written in the caller's syntax" {
@@ -156,6 +157,13 @@ test "a longest match is written in the caller's syntax" {
     end
 
     """
+}
+
+test "word bytes are tested as ranges, and only after a word that ends in one" {
+  lookup = lookup_of([Keyword("b", "B"), Keyword("+", "PLUS")])
+  source = generate_longest(lookup, basic_longest, word_bytes: "cab\0")
+  expect source.contains("if s[1+1] in 0..0 or s[1+1] in 'a'..'c' then return other and 0\n")
+  expect source.count("..") == 2
 }
 
 test "the templates for a longest match are needed only for one" {

@@ -68,6 +68,8 @@ pub const c: Syntax = Syntax {
   longest_call: `${name}_${fresh}_part${number}(${fresh}, ${fresh}_size_, ${fresh}_length_)`,
   longest_answer: `{ *${fresh}_length_ = ${length}; return ${value}; }`,
   shorter: `${subject} < ${value}`,
+  // Two plain comparisons would get a warning for a range that has 0 or 255.
+  between: `(unsigned)(${subject} - ${low}) <= ${high} - ${low}`,
 }
 
 // For Go: `func name(text string) type`. The package clause is the caller's to add. A longest
@@ -93,6 +95,7 @@ pub const go: Syntax = Syntax {
   longest_call: `${fresh}${name}Part${number}(${fresh}, ${fresh}Length)`,
   longest_answer: "*$\{fresh}Length = $\{length}\nreturn $\{value}",
   shorter: `${subject} < ${value}`,
+  between: `${subject}-${low} <= ${high}-${low}`,
 }
 
 // For Rust: `pub fn name(text: &[u8]) -> type`. The warnings that it allows come from a switch with
@@ -157,6 +160,7 @@ pub const rust: Syntax = Syntax {
   longest_call: `${name}_${fresh}_part${number}(${fresh})`,
   longest_answer: `return ${name}_${fresh}_answer(|| ${value}, ${length});`,
   shorter: `${subject} < ${value}`,
+  between: `${subject}.wrapping_sub(${low}) <= ${high} - ${low}`,
 }
 
 // For Python 3.10 or later: `def name(text: str | bytes | bytearray | memoryview) -> type`. A str
@@ -221,4 +225,5 @@ pub const python: Syntax = Syntax {
     `,
   text_length: `(${length}, ${characters})[${fresh}_is_str]`,
   shorter: `${subject} < ${value}`,
+  between: `${low} <= ${subject} <= ${high}`,
 }

@@ -2,16 +2,25 @@
 // to right and never go back, since each knows which shorter word to return if it gets no further.
 import ./steps { Case, Match, Step, Test }
 import ./tree { Conflict, Keyword, folded, pattern_of }
+import ./word_set { WordBytes }
 
 // The keywords, in lower case if case is ignored. A candidate is an index into them.
-type Matcher { keywords: List<Keyword>, ignore_case: Bool }
+type Matcher { keywords: List<Keyword>, ignore_case: Bool, word_bytes: WordBytes }
 
-pub fn build(keywords: [Keyword], ignore_case: Bool) -> Step fails Conflict {
+// What to return if no candidate matches, which may depend on whether the next byte is a word byte.
+data Fallbacks { at_word_byte: Match?, otherwise: Match? }
+
+pub fn build(keywords: [Keyword], ignore_case: Bool, word_bytes: [u8]) -> Step fails Conflict {
   if keywords.is_empty() { return :missing }
 
   lowered = keywords.map(keyword => Keyword(folded(keyword.word, ignore_case), keyword.result))
   refuse_conflicts(lowered)
-  matcher = Matcher { keywords: lowered, ignore_case }
+  matcher = Matcher {
+    keywords: lowered,
+    ignore_case,
+    word_bytes: WordBytes(word_bytes, ignore_case),
+  }
+
   matcher.follow(List<Size>.filled_by(keywords.size, index => index), 0, 0, none)
 }
 
@@ -49,12 +58,12 @@ fn Matcher.follow(
   }
 
   next = if end < length {
-    @branch(candidates, end, length, fallback)
+    @branch(candidates, end, length, Fallbacks { at_word_byte: fallback, otherwise: fallback })
   } else {
-    @after_word(candidates, match_of(shortest))
+    @after_word(candidates, shortest, fallback)
   }
 
-  checked = if tests.is_empty() { next } else { Step.check(tests, fallback, next) }
+  checked = checking(tests, fallback, next)
   if length <= known_length {
     checked
   } else {
@@ -63,37 +72,52 @@ fn Matcher.follow(
 }
 
 // Goes on from the end of a word that the input starts with, to the candidates that are longer.
-fn Matcher.after_word(self, candidates: [Size], word: Match) -> Step {
+fn Matcher.after_word(self, candidates: [Size], keyword: Keyword, fallback: Match?) -> Step {
+  word = match_of(keyword)
+  is_bounded = keyword.word.last() is some(last) and @word_bytes.has(last)
   longer = candidates.filter(index => @keywords[index].word.size > word.length)
-  if longer.is_empty() { return :matched(word) }
+  if longer.is_empty() and not is_bounded { return :matched(word) }
 
-  next = @branch(longer, word.length, word.length + 1, word)
+  fallbacks = Fallbacks { at_word_byte: if is_bounded { fallback } else { word }, otherwise: word }
+  next = @branch(longer, word.length, word.length + 1, fallbacks)
   :check([:length_at_least(word.length + 1)], word, next)
 }
 
-// Switches on a position that the input and all the candidates have.
+// Switches on a position that the input and all the candidates have. A case knows whether its own
+// byte is a word byte, so only a byte that has no case needs a test for that.
 fn Matcher.branch(
   self,
   candidates: [Size],
   position: Size,
   known_length: Size,
-  fallback: Match?,
+  fallbacks: Fallbacks,
 ) -> Step {
   // The cases are sorted so that the order of the keywords makes no difference to the code.
   groups = candidates.group_by(index => @byte(index, position))
   var cases = List<Case>()
   for byte in groups.keys().sorted() {
+    fallback = if @word_bytes.has(byte) { fallbacks.at_word_byte } else { fallbacks.otherwise }
     body = @follow(groups[byte], position + 1, known_length, fallback)
     cases.push(Case { label: pattern_of(byte, @ignore_case), body })
   }
 
-  :switch(:byte(position), cases, returning(fallback))
+  otherwise = @fall_back(position, fallbacks)
+  if cases.is_empty() { otherwise } else { :switch(:byte(position), cases, otherwise) }
+}
+
+// Returns one of the fallbacks, going by the input's byte at the position.
+fn Matcher.fall_back(self, position: Size, fallbacks: Fallbacks) -> Step {
+  last: Step = if fallbacks.otherwise is some(word) { :matched(word) } else { :missing }
+  if fallbacks.at_word_byte == fallbacks.otherwise { return last }
+
+  tests = @word_bytes.ranges.map(range => Test.byte_outside(position, range))
+  checking(tests, fallbacks.at_word_byte, last)
 }
 
 inline fn Matcher.byte(self, index: Size, position: Size) -> u8 { @keywords[index].word[position] }
 
-fn returning(found: Match?) -> Step {
-  if found is some(word) { :matched(word) } else { :missing }
+fn checking(take tests: List<Test>, fallback: Match?, take next: Step) -> Step {
+  if tests.is_empty() { next } else { :check(tests, fallback, next) }
 }
 
 // In UTF-8, every byte but those from 80 to BF begins a character. So a character that the word has

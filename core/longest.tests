@@ -6,15 +6,16 @@ import ./samples {
 
 test "the steps agree with a search of the list, whole or divided" (
   families: Families,
+  word_bytes: Word,
   ignore_case: Bool,
   max_nesting: SmallLimit,
   max_comparisons: SmallLimit,
 ) {
   keywords = vocabulary(words_of(families), ignore_case)
-  whole = build(keywords, ignore_case)
+  whole = build(keywords, ignore_case, spell(word_bytes))
   program = division.divide(whole, Limits { max_nesting, max_comparisons })
   for input in near_starts(keywords) {
-    longest = plain_longest(keywords, input, ignore_case)
+    longest = plain_longest(keywords, input, ignore_case, spell(word_bytes))
     expected = longest.map(keyword => answer_of(keyword.result, keyword.word.size))
     expect interpret(whole, input) == expected
     expect interpret(program.entry, input, program.helpers) == expected
@@ -23,12 +24,17 @@ test "the steps agree with a search of the list, whole or divided" (
 
 test "neither the order of the list nor a repeat changes a longest match" (
   families: Families,
+  word_bytes: Word,
   again: Size,
   ignore_case: Bool,
 ) {
   keywords = vocabulary(words_of(families), ignore_case)
-  expect build(keywords.reversed() + keywords.first_items(again), ignore_case)
-    == build(keywords, ignore_case)
+  bytes = spell(word_bytes)
+  expect build(
+    keywords.reversed() + keywords.first_items(again),
+    ignore_case,
+    bytes.reversed() + bytes,
+  ) == build(keywords, ignore_case, bytes)
 }
 
 test "a longest match refuses the lists that a lookup of the whole input does" (
@@ -36,7 +42,7 @@ test "a longest match refuses the lists that a lookup of the whole input does" (
   ignore_case: Bool,
 ) {
   keywords = listed.map(((word, result)) => Keyword(spell(word), "{result}"))
-  _ = build(keywords, ignore_case) catch conflict {
+  _ = build(keywords, ignore_case, []) catch conflict {
     (a, b) = (keywords[conflict.first], keywords[conflict.second])
     expect conflict.first < conflict.second
       and count_as_equal(a.word, b.word, ignore_case)
@@ -49,8 +55,8 @@ test "a longest match refuses the lists that a lookup of the whole input does" (
 }
 
 expect reach([]) == 1 and reach(named(["<<=", "<"])) == 4
-expect build([], false) == :missing
-expect build(named([""]), false) == :matched(Match { result: "", length: 0, characters: 0 })
+expect build([], false, "a") == :missing
+expect build(named([""]), false, "a") == :matched(Match { result: "", length: 0, characters: 0 })
 
 test "a character counts as one, even if the word has only its start" {
   (word, characters) = each(("a", 1), ("é", 1), ("a≤b", 3), ("\u{1f600}\u{7ff}", 2))
@@ -60,7 +66,13 @@ test "a character counts as one, even if the word has only its start" {
 
 test "the length is tested once for the bytes that every candidate has" {
   :check(tests, none, :switch(:byte(0), cases, :missing)) =
-    build(named(["if", "do"]), false) else panic("expected a check and a switch")
+    build(named(["if", "do"]), false, []) else panic("expected a check and a switch")
   expect tests == [:length_at_least(2)]
   expect cases.all(case => case.body is :check([:byte_is(1, _)], none, :matched(_)))
+}
+
+test "a word that runs on gives way to a shorter one, however far back that ended" {
+  whole = build(named(["", "a", "a-b", "a-bb", "a-bb-"]), false, "ab")
+  (input, answer) = each(("a-bbb", "a 1"), ("a-ba", "a 1"), ("a-bb-b", "a-bb- 5"), ("ab", " 0"))
+  expect interpret(whole, input) == answer
 }

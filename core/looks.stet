@@ -10,6 +10,7 @@ pub spec fn is_watched(subject: Subject, watch: Watch) -> Bool {
   subject is :byte(position) and position == watch.position
 }
 
+// A test for a word byte isn't a look.
 pub spec fn looks_at(test: Test, watch: Watch) -> Bool {
   test is :byte_is(position, _) and position == watch.position
 }

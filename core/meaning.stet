@@ -31,13 +31,15 @@ pub spec fn selects(label: Pattern, subject: Subject, input: [u8]) -> Bool {
 pub spec fn passes(test: Test, input: [u8]) -> Bool {
   match test {
     :byte_is(position, expected) => position < input.size and accepts(expected, input[position])
+    :byte_outside(position, range) =>
+      position < input.size and not (range.low <= input[position] <= range.high)
     :length_at_least(length) => input.size >= length
   }
 }
 
 pub spec fn subject_of(test: Test) -> Subject {
   match test {
-    :byte_is(position, _) => :byte(position)
+    :byte_is(position, _) | :byte_outside(position, _) => :byte(position)
     :length_at_least(_) => :length
   }
 }

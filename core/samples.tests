@@ -89,12 +89,21 @@ pub fn plain_lookup(keywords: [Keyword], input: [u8], ignore_case: Bool) -> Text
 }
 
 // The model of a longest match, which tries every word in the list.
-pub fn plain_longest(keywords: [Keyword], input: [u8], ignore_case: Bool) -> Keyword? {
-  keywords
-    .filter(
-      keyword => count_as_equal(keyword.word, input.first_items(keyword.word.size), ignore_case)
-    )
-    .max_by(keyword => keyword.word.size)
+pub fn plain_longest(
+  keywords: [Keyword],
+  input: [u8],
+  ignore_case: Bool,
+  word_bytes: [u8],
+) -> Keyword? {
+  in_word =
+    input.map(byte => word_bytes.any(listed => count_as_equal([listed], [byte], ignore_case)))
+  matching = keywords.filter(keyword => {
+    size = keyword.word.size
+    runs_on = 0 < size < input.size and in_word[size - 1] and in_word[size]
+    count_as_equal(keyword.word, input.first_items(size), ignore_case) and not runs_on
+  })
+
+  matching.max_by(keyword => keyword.word.size)
 }
 
 // How the tests write a longest match's answer.
@@ -105,6 +114,7 @@ fn shown(word: Match) -> Text { answer_of(word.result, word.length) }
 fn passes(test: Test, input: [u8]) -> Bool {
   match test {
     :byte_is(position, expected) => matches(expected, input[position])
+    :byte_outside(position, range) => input[position] < range.low or input[position] > range.high
     :length_at_least(length) => input.size >= length
   }
 }

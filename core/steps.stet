@@ -8,8 +8,11 @@ pub type SmallLetter = u8 where 'a' <= it <= 'z'
 // What a length or a byte is compared with.
 pub type Pattern = exactly(Int) | either_case(SmallLetter)
 
+// The bytes from one to another, including both.
+pub data ByteRange { low: u8, high: u8 }
+
 // What has to be true of the input for a check to go on.
-pub type Test = byte_is(Size, Pattern) | length_at_least(Size)
+pub type Test = byte_is(Size, Pattern) | byte_outside(Size, ByteRange) | length_at_least(Size)
 
 pub data Case { label: Pattern, body: Step }
 

@@ -121,6 +121,14 @@ fn Printer.guard(self, edit writer: Writer, tests: [Test], fallback: Match?) {
 fn Printer.mismatch(self, edit writer: Writer, test: Test) {
   match test {
     :byte_is(position, expected) => @differs(edit writer, position, expected)
+    :byte_outside(position, range) => writer.expand(
+      @templates.between,
+      (edit out, slot) => match slot {
+        :subject => @subject(edit out, :byte(position))
+        :low => @byte(edit out, range.low)
+        else => @byte(edit out, range.high)
+      },
+    )
     :length_at_least(length) => writer.expand(@templates.shorter, (edit out, slot) => {
       if slot is :subject { @subject(edit out, :length) } else { out.add("{length}") }
     })

@@ -55,6 +55,8 @@ pub data Syntax {
   text_length: Text? = none,
   // A condition that the length, which is `${subject}`, is less than `${value}`.
   shorter: Text = "",
+  // A condition that the byte `${subject}` is from `${low}` to `${high}`, including both.
+  between: Text = "",
 }
 
 // The templates of a Syntax for one kind of lookup, which have been read and checked.
@@ -78,6 +80,7 @@ pub type Templates {
   pub readonly result: Template,
   pub readonly text_length: Template?,
   pub readonly shorter: Template,
+  pub readonly between: Template,
 }
   // The printer has a value for a number, and the two cases of a letter, but never both.
   claim @case.uses_only([:subject, :value, :body]) and @differs.uses_only([:subject, :value])
@@ -109,6 +112,7 @@ pub fn read_templates(syntax: Syntax) -> Templates fails BadTemplate {
     // A lookup of the whole input has no use for the rest.
     text_length: none,
     shorter: Template.blank(),
+    between: Template.blank(),
   }
 }
 
@@ -123,6 +127,7 @@ pub fn read_longest_templates(syntax: Syntax) -> Templates fails BadTemplate {
       text => parse("text_length", text, [:characters], [:length])
     ),
     shorter: parse("shorter", syntax.shorter, [:subject, :value]),
+    between: parse("between", syntax.between, [:subject, :low, :high]),
   }
 }
 

@@ -17,6 +17,8 @@ pub type Slot =
   | length
   | characters
   | reach
+  | low
+  | high
 
 // A slot keeps the indentation of its line, for the later lines of whatever fills it. Any template
 // may use `${fresh}`, which the writer fills in by itself.

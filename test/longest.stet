@@ -13,7 +13,15 @@ const python: [u8] = embed "drivers/longest.py"
 // An input, with the result and the length that it has to get.
 type Question = (List<u8>, Int, Size)
 
-data Example { listed: List<Keyword>, ignore_case: Bool = false, questions: List<Question> }
+const letters = "abcdefghijklmnopqrstuvwxyz"
+const name_bytes: List<u8> = concat([letters, letters.upper_ascii(), "0123456789_"])
+
+data Example {
+  listed: List<Keyword>,
+  ignore_case: Bool = false,
+  word_bytes: List<u8> = [],
+  questions: List<Question>,
+}
 
 fn main() {
   var trials = List<Trial>(), exam = Exam { questions: "", answers: "" }
@@ -32,7 +40,7 @@ fn main() {
         exam.answers.add("{result} {length}\n")
       }
 
-      trials.push(Trial { lookup, limits, kind: :longest })
+      trials.push(Trial { lookup, limits, kind: :longest(example.word_bytes) })
     }
   }
 
@@ -82,6 +90,35 @@ fn worked_by_hand() -> List<Example> {
     },
     Example { listed: [], questions: asking([("x", 0, 0)]) },
     Example { listed: phrases, questions: asking([("into", 2, 3), ("is nothing", 4, 6)]) },
+    Example {
+      listed: phrases,
+      word_bytes: name_bytes,
+      questions: asking([
+        ("in x", 1, 2),
+        ("int", 2, 3),
+        ("int(", 2, 3),
+        ("is not x", 4, 6),
+        ("is nothing", 3, 2),
+        ("+x", 5, 1),
+        ("into", 0, 0),
+        ("index", 0, 0),
+        ("in_", 0, 0),
+        ("in2", 0, 0),
+      ]),
+    },
+    Example {
+      listed: numbered(["order", "order by", "["]),
+      ignore_case: true,
+      word_bytes: letters.bytes,
+      questions: asking([
+        ("ORDER By x", 2, 8),
+        ("Order BYTE", 1, 5),
+        ("order1", 1, 5),
+        ("[a", 3, 1),
+        ("orderS", 0, 0),
+        ("\{", 0, 0),
+      ]),
+    },
   ]
 }
 
@@ -92,27 +129,55 @@ fn searched() -> List<Example> {
     """
   var examples = List<Example>()
   for words in vocabularies() + [punctuators.words().map(word => copy word.bytes)] {
-    for ignore_case in [false, true] {
-      var example = Example { listed: [], ignore_case, questions: [] }
-      for word in words {
-        example.listed.push(Keyword(word, "{example.search(words, word).1}"))
-      }
+    inputs = inputs_near(words)
+      + words.flat_map(word => ["x", "A", " ", "==", "é"].map(next => word + next.bytes))
+    examples.push(Example.searched(words, false, [], inputs))
+    examples.push(Example.searched(words, true, concat([letters, "@", [0xa9, 0xc3]]), inputs))
+  }
 
-      followed = words.flat_map(word => ["x", " ", "=="].map(next => word + next.bytes))
-      example.questions = (inputs_near(words) + followed).map(input => example.search(words, input))
-      examples.push(example)
+  // Every byte follows a word, for sets that have the lowest and highest bytes and awkward ones.
+  all_bytes = List.filled_by(256, byte => u8(byte))
+  words: List<List<u8>> = [[], ['a'], ['a', 'a'], [0xff]]
+  inputs = words.flat_map(word => all_bytes.map(byte => word + [byte]))
+  sets = [all_bytes, all_bytes.filter(byte => byte % 2 == 1), concat(["\0a'\\", [0xff]])]
+  for word_bytes in sets {
+    for ignore_case in [false, true] {
+      examples.push(Example.searched(words, ignore_case, word_bytes, inputs))
     }
   }
 
   examples
 }
 
+fn Example.searched(
+  words: [List<u8>],
+  ignore_case: Bool,
+  word_bytes: [u8],
+  inputs: [List<u8>],
+) -> Example {
+  var example = Example { listed: [], ignore_case, word_bytes, questions: [] }
+  for word in words {
+    example.listed.push(Keyword(word, "{example.search(words, word).1}"))
+  }
+
+  example.questions = inputs.map(input => example.search(words, input))
+  example
+}
+
+fn Example.same(self, a: [u8], b: [u8]) -> Bool {
+  a == b or (@ignore_case and a.equals_no_case_ascii(b))
+}
+
+fn Example.is_word_byte(self, byte: u8?) -> Bool {
+  byte is some(value) and @word_bytes.any(listed => @same([listed], [value]))
+}
+
 // The result is the place of the first of the longest words that match, counting from 1.
 fn Example.search(self, words: [List<u8>], input: [u8]) -> Question {
   var result = 0, length = 0
   for index, word in words {
-    start = input.first_items(word.size)
-    is_match = word == start or (@ignore_case and word.equals_no_case_ascii(start))
+    is_match = @same(word, input.first_items(word.size))
+      and not (@is_word_byte(word.last()) and @is_word_byte(input.get(word.size)))
     if is_match and (result == 0 or word.size > length) {
       (result, length) = (index + 1, word.size)
     }

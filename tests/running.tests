@@ -3,7 +3,7 @@
 import keywords { Keyword, Limits, Lookup, Syntax }
 import ../core/samples {
   CrowdedWord, Families, SmallLimit, Word, answer_of, near_misses, near_starts, plain_longest,
-  plain_lookup, vocabulary, words_of,
+  plain_lookup, spell, vocabulary, words_of,
 }
 import ../targets
 
@@ -28,10 +28,12 @@ const toy = Syntax {
   longest_call: `call ${number}`,
   longest_answer: `return ${value} ${length}`,
   shorter: `${subject}<${value}`,
+  between: `${subject}=${low}-${high}`,
 }
 
-// One call of a lookup, which counts how often it has read each byte.
-type Call { lines: [Str], input: [u8], looks: List<Int> }
+// One call of a lookup, which counts how often it has looked at each byte. A test for a word byte
+// isn't a look, but does count toward how far it has read.
+type Call { lines: [Str], input: [u8], looks: List<Int>, read_up_to: Int = 0 }
 
 fn Call.new(lines: [Str], input: [u8]) -> Call {
   Call { lines, input, looks: List.filled(input.size, 0) }
@@ -73,6 +75,11 @@ fn Call.any_holds(edit self, conditions: Str) -> Bool {
 
 fn Call.holds(edit self, condition: Str) -> Bool {
   if condition.cut('<') is (subject, some(length)) { return @read(subject) < number(length) }
+  if condition.split_in(ascii_set("=-")).list() is [subject, low, high] {
+    position = @note_read(subject)
+    return number(low) <= @input[position] <= number(high)
+  }
+
   (subject, some(values)) = condition.cut(':') else panic("that's no condition")
   not is_among(@read(subject), values)
 }
@@ -82,9 +89,16 @@ fn number(digits: Str) -> Size { digits.to_int() else panic("that's no number") 
 // A read past the end of the input panics.
 fn Call.read(edit self, subject: Str) -> Int {
   if subject == "length" { return @input.size }
-  position = subject.strip_prefix("@")?.to_int() else panic("that's no subject")
+  position = @note_read(subject)
   @looks[position] += 1
   @input[position]
+}
+
+// Returns the position of a byte that's about to be read.
+fn Call.note_read(edit self, subject: Str) -> Int {
+  position = subject.strip_prefix("@")?.to_int() else panic("that's no subject")
+  @read_up_to = max(@read_up_to, position + 1)
+  position
 }
 
 fn is_among(value: Int, values: Str) -> Bool { values.split(',').has("{value}") }
@@ -121,30 +135,33 @@ test "the text agrees with a search of the list, and reads a byte again only in 
 
 test "so does a longest match's, which reads at most one byte beyond the longest word" (
   families: Families,
+  word_bytes: Word,
   ignore_case: Bool,
   max_nesting: SmallLimit,
   max_comparisons: SmallLimit,
 ) {
   listed = vocabulary(words_of(families), ignore_case)
   limits = Limits { max_nesting, max_comparisons }
-  source = keywords.generate_longest(lookup_of(listed, ignore_case), toy, limits)
+  source = keywords.generate_longest(lookup_of(listed, ignore_case), toy, limits, spell(word_bytes))
   lines = source.lines()
   for input in near_starts(listed) {
     longer = input + "aZ".bytes
     var call = Call(lines, longer)
-    expect call.run("main") == expected_longest(listed, longer, ignore_case)
+    expect call.run("main") == expected_longest(listed, longer, ignore_case, word_bytes)
     for position, looks in call.looks {
       expect looks <= 1 or different_bytes(listed, position) > max_comparisons
-      expect looks == 0 or listed.any(keyword => position <= keyword.word.size)
     }
 
+    expect call.read_up_to == 0 or listed.any(keyword => call.read_up_to <= keyword.word.size + 1)
+
     var cut_short = Call(lines, input)
-    expect cut_short.run("main") == expected_longest(listed, input, ignore_case)
+    expect cut_short.run("main") == expected_longest(listed, input, ignore_case, word_bytes)
   }
 }
 
-fn expected_longest(listed: [Keyword], input: [u8], ignore_case: Bool) -> Text {
-  keyword = plain_longest(listed, input, ignore_case) else return answer_of("other", 0)
+fn expected_longest(listed: [Keyword], input: [u8], ignore_case: Bool, word_bytes: Word) -> Text {
+  keyword =
+    plain_longest(listed, input, ignore_case, spell(word_bytes)) else return answer_of("other", 0)
   answer_of(keyword.result, keyword.word.size)
 }
 
@@ -172,14 +189,17 @@ test "each target reads its input in as many places as the made-up language does
 
 test "so does each target's longest match" (
   families: Families,
+  word_bytes: Word,
   ignore_case: Bool,
   max_comparisons: SmallLimit,
 ) {
   lookup = lookup_of(vocabulary(words_of(families), ignore_case), ignore_case)
-  reads = keywords.generate_longest(lookup, toy, Limits { max_comparisons }).count("@")
+  reads =
+    keywords.generate_longest(lookup, toy, Limits { max_comparisons }, spell(word_bytes)).count("@")
   for syntax in [targets.c, targets.go, targets.rust, targets.python] {
     // Python first cuts out the part of the text that's within reach.
-    source = keywords.generate_longest(lookup, syntax, Limits { max_comparisons })
+    source =
+      keywords.generate_longest(lookup, syntax, Limits { max_comparisons }, spell(word_bytes))
     expect source.count("kw[") - source.count("kw[kw_start:") == reads
   }
 }

@@ -6,7 +6,8 @@ import io
 import keywords { Limits, Lookup, Syntax }
 import ../../targets
 
-pub type Kind = whole | longest
+// A longest match has its word bytes.
+pub type Kind = whole | longest(List<u8>)
 
 pub data Trial { lookup: Lookup, limits: Limits, kind: Kind = :whole }
 
@@ -103,7 +104,7 @@ fn Bench.sources(self, names: [Text], syntax: Syntax, result_type: Str) -> Text 
     lookup = Lookup { ..copy trial.lookup, name: names[index], result_type }
     all.add(match trial.kind {
       :whole => keywords.generate(lookup, syntax, trial.limits)
-      :longest => keywords.generate_longest(lookup, syntax, trial.limits)
+      :longest(word_bytes) => keywords.generate_longest(lookup, syntax, trial.limits, word_bytes)
     })
 
     all.add("\n")

@@ -1,0 +1,27 @@
+// The bytes that a word is made of, so that a longest match doesn't find `in` in `index`.
+import ./steps { ByteRange }
+import ./tree { folded }
+
+// The set is kept as the fewest ranges, since each one costs the generated code a comparison.
+pub type WordBytes { pub readonly ranges: List<ByteRange> }
+
+// If case is ignored, a listed letter is in the set in both cases.
+pub fn WordBytes.new(listed: [u8], ignore_case: Bool) -> WordBytes {
+  members = folded(listed, ignore_case)
+  var ranges = List<ByteRange>()
+  for value in 0..256 {
+    byte = u8(value)
+    if not members.has(if ignore_case { byte.lower_ascii() } else { byte }) { continue }
+    if edit ranges.last() is some(last) and last.high == value - 1 {
+      last.high = byte
+    } else {
+      ranges.push(ByteRange { low: byte, high: byte })
+    }
+  }
+
+  WordBytes { ranges }
+}
+
+pub fn WordBytes.has(self, byte: u8) -> Bool {
+  @ranges.any(range => range.low <= byte <= range.high)
+}
