@@ -42,5 +42,19 @@ fn try_all_limits(title: Str, words: [List<u8>]) {
 
     found = source.count("return FOUND;")
     if found != words.size { fail WrongCount { title, expected: words.size, found } }
+
+    try_longest(title, lookup, limits)
   }
+}
+
+// A longest match may have a result in several places, so this only counts the different lengths.
+fn try_longest(title: Str, lookup: Lookup, limits: Limits) {
+  start = Clock.monotonic()
+  source = keywords.generate_longest(lookup, targets.c, limits, word_bytes: "ax0123456789")
+  Console.print("  as a longest match: {source.size} bytes in {Clock.monotonic() - start}")
+
+  answers = source.lines().filter(line => line.contains("return FOUND;"))
+  found = Set.of(answers.map(line => line.cut_text("*kw_length_").1)).size
+  expected = Set.of(lookup.keywords.map(keyword => keyword.word.size)).size
+  if found != expected { fail WrongCount { title, expected, found } }
 }

@@ -1,6 +1,8 @@
 // Measures the text that a caller gets, in each target, without looking at the plan behind it.
 import keywords { Keyword, Limits, Lookup, Syntax }
-import ../core/samples { CrowdedWord, SmallLimit, Word, named, vocabulary }
+import ../core/samples {
+  CrowdedWord, Families, SmallLimit, Word, named, spell, vocabulary, words_of,
+}
 import ../targets
 
 data Measure { nesting: Int = 0, comparisons: Int = 0 }
@@ -16,12 +18,16 @@ fn measure(source: Str) -> List<Measure> {
   var functions = List<Measure>(), open_branches = List<Int>()
   for line in source.lines() {
     indent = line.skip(0, blank)
+    if is_uncounted(line) { continue }
     if indent == 0 and line.contains("find") { functions.push(Measure {}) }
     edit function = functions.last() else continue
 
     code = line[indent..]
     if code.starts_with("case ") or code.ends_with("=> \{") { function.comparisons += 1 }
-    function.comparisons += code.count("!=")
+    function.comparisons += code.count("!=") + code.count(" < ") + code.count(" <= ")
+
+    // Python writes a range as `48 <= kw[2] <= 57`, which is one comparison.
+    function.comparisons -= code.count(" <= kw[")
     if code.cut(' ').0 is "if" | "switch" | "match" {
       open_branches.retain(outer => outer < indent)
       open_branches.push(indent)
@@ -30,6 +36,12 @@ fn measure(source: Str) -> List<Measure> {
   }
 
   functions
+}
+
+// A longest match has these however it's divided: Rust's function that pairs a result with its
+// length, and Python's handling of the start.
+fn is_uncounted(line: Str) -> Bool {
+  line.starts_with("fn find_kw_answer") or line.contains("if kw_start < ")
 }
 
 fn lookup_of(take listed: List<Keyword>, ignore_case: Bool) -> Lookup {
@@ -44,9 +56,17 @@ const loosest = Limits { max_nesting: Int.max_value(), max_comparisons: Int.max_
 
 // Each function is within the limits, and there's just one if the whole lookup is.
 fn check_limits(lookup: Lookup, limits: Limits) {
+  check_text(limits, (syntax, each) => keywords.generate(lookup, syntax, each))
+}
+
+fn check_longest(lookup: Lookup, word_bytes: [u8], limits: Limits) {
+  check_text(limits, (syntax, each) => keywords.generate_longest(lookup, syntax, each, word_bytes))
+}
+
+fn check_text<E>(limits: Limits, generate: fn(Syntax, Limits) -> Text fails E) {
   for syntax in syntaxes {
-    [whole] = measure(keywords.generate(lookup, syntax, loosest)) else panic("nothing is divided")
-    functions = measure(keywords.generate(lookup, syntax, limits))
+    [whole] = measure(generate(syntax, loosest)) else panic("nothing is divided")
+    functions = measure(generate(syntax, limits))
     expect functions.all(function => function.is_within(limits))
     expect (functions.size == 1) == whole.is_within(limits)
   }
@@ -80,4 +100,33 @@ test "a switch on every byte, and a long word, are within the limits" {
   words = List<List<u8>>.filled_by(256, byte => [u8(byte)]) + [List.filled(1500, u8('x'))]
   lookup = lookup_of(words.map(word => Keyword(word, "1")), each(false, true))
   check_limits(lookup, Limits { max_comparisons: each(1, 255, 256, 1000) })
+}
+
+test "a longest match that was counted by hand gets that measure in every target" {
+  // A length and two bytes. Then a length, a case, and three ranges if it's not taken. In the case,
+  // there's a length and the ranges again.
+  lookup = lookup_of(named(["in", "int"]), false)
+  for syntax in syntaxes {
+    source = keywords.generate_longest(lookup, syntax, word_bytes: "0123_ijklmnopqrst")
+    expect measure(source) == [Measure { nesting: 2, comparisons: 12 }]
+  }
+}
+
+test "every function in a longest match's text is within the limits" (
+  families: Families,
+  word_bytes: Word,
+  ignore_case: Bool,
+  max_nesting: LowLimit,
+  max_comparisons: SmallLimit,
+) {
+  lookup = lookup_of(vocabulary(words_of(families), ignore_case), ignore_case)
+  check_longest(lookup, spell(word_bytes), Limits { max_nesting, max_comparisons })
+  check_longest(lookup, spell(word_bytes), Limits { ..loosest, max_nesting })
+  check_longest(lookup, spell(word_bytes), Limits { ..loosest, max_comparisons })
+}
+
+test "word bytes with as many ranges as there can be are within the limits" {
+  odd_bytes = List.filled_by(128, half => u8(2 * half + 1))
+  limits = Limits { max_comparisons: each(1, 127, 128, 1000) }
+  check_longest(lookup_of(named(["a", "aa"]), false), odd_bytes, limits)
 }

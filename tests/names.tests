@@ -4,11 +4,12 @@ import keywords { Keyword, Limits, Lookup, Syntax }
 import ../targets
 
 // Each target's words that belong to its language, and that the generated code doesn't declare.
-table Target | own_words: Str {
-  c          | "case char const h if include return size_t static stddef switch unsigned void"
-  go         | "case func if len return string switch"
-  rust       | "_ allow fn if len match pub return u8 unreachable_patterns unused_variables"
-  python     | "__class__ __instancecheck__ bytearray bytes case def encode if len match memoryview or return str surrogatepass utf"
+// A longest match has a few more.
+table Target | own_words: Str                          | more_words: Str {
+  c          | "case char const h if include return size_t static stddef switch unsigned void" | ""
+  go         | "case func if len return string switch" | "int"
+  rust       | "_ allow fn if len match pub return u8 unreachable_patterns unused_variables" | "usize wrapping_sub"
+  python     | "__class__ __instancecheck__ bytearray bytes case def encode if len match memoryview or return str surrogatepass utf" | "bool else int tuple"
 }
 
 // Bytes are written as numbers, so that a letter in quotes isn't taken for a name.
@@ -26,15 +27,22 @@ fn Target.syntax(self) -> Syntax {
 const between_names =
   ascii_set_where(byte => not (byte.is_letter() or byte.is_digit() or byte == '_'))
 
-// Every name in the source but the lookup's, the language's, and the caller's, which are between
-// $s.
-fn Target.declared_names(self, source: Str) -> List<Text> {
+// Every name in the generated code but the lookup's, the language's, and the caller's, which are
+// between $s.
+fn Target.declared_names(self, lookup: Lookup, is_longest: Bool) -> List<Text> {
+  limits = Limits { max_comparisons: 2 }
+  (source, own_words) = if is_longest {
+    (keywords.generate_longest(lookup, @syntax(), limits, "b"), "{@own_words} {@more_words}")
+  } else {
+    (keywords.generate(lookup, @syntax(), limits), "{@own_words}")
+  }
+
   var names = List<Text>()
   for index, part in source.split('$').list() {
     if index % 2 == 1 { continue }
     for word in part.split_in(between_names) {
       is_name = word.get(0) is some(first) and not first.is_digit()
-      if is_name and word != "find" and not @own_words.words().has(word) { names.push_unique(word) }
+      if is_name and word != "find" and not own_words.words().has(word) { names.push_unique(word) }
     }
   }
 
@@ -47,19 +55,18 @@ type Place = first_result | last_result | default | result_type
 data Use { place: Place, name: u8 }
 
 test "the generated code declares no name that the caller's code uses" (uses: [Use; 4]) {
+  is_longest = each(false, true)
   for target in Target.all {
-    // These words and limits need every template.
+    // These words need every template.
     var lookup = Lookup {
       name: "find",
       result_type: "$int$",
-      keywords: [Keyword("a-1", "$1$"), Keyword("a-b", "$2$")],
+      keywords: [Keyword("a-1", "$1$"), Keyword("a-b", "$2$"), Keyword("é", "$3$")],
       default: "$0$",
       ignore_case: true,
     }
 
-    limits = Limits { max_comparisons: 2 }
-
-    var declared = target.declared_names(keywords.generate(lookup, target.syntax(), limits))
+    var declared = target.declared_names(lookup, is_longest)
     var used = List<Text>()
     for use in uses {
       name = declared[Int(use.name) % declared.size]
@@ -71,7 +78,7 @@ test "the generated code declares no name that the caller's code uses" (uses: [U
         :result_type => lookup.result_type.add("$+{name}$")
       }
 
-      declared = target.declared_names(keywords.generate(lookup, target.syntax(), limits))
+      declared = target.declared_names(lookup, is_longest)
       expect declared.filter(each => used.has(each)) == []
     }
   }
