@@ -7,8 +7,8 @@ pub module
 must only panic explicitly
 
 import ./core/division { fits }
-import ./core/longest
-import ./core/looks { looks_only_once, switches_within }
+import ./core/longest { gives, is_longest, matches_start }
+import ./core/looks { looks_only_once, program_reads_within, switches_within }
 import ./core/meaning { is_well_formed, program_outcome }
 import ./core/steps { Program }
 import ./core/tree { is_conflict, is_consistent, same_word }
@@ -64,6 +64,18 @@ pub fn generate_longest(
   limits: Limits = Limits {},
   word_bytes: [u8] = [],
 ) -> Text fails Conflict | BadTemplate {
+  // It refuses the same lists as `generate`, and every other list gets a function.
+  claim if syntaxes.read_longest_templates(syntax) succeeds {
+    succeeds == is_consistent(lookup.keywords, lookup.ignore_case)
+  }
+
+  claim if fails Conflict(conflict) {
+    is_conflict(lookup.keywords, conflict.first, conflict.second, lookup.ignore_case)
+  }
+
+  claim terminates
+  claim never panics except ["deep recursion"]
+
   templates = syntaxes.read_longest_templates(syntax)
   lookup.print(templates, plan_longest(lookup.keywords, lookup.ignore_case, word_bytes, limits))
 }
@@ -166,5 +178,77 @@ fn plan(keywords: [Keyword], ignore_case: Bool, limits: Limits) -> Program fails
 // The same, for a longest match.
 fn plan_longest(keywords: [Keyword], ignore_case: Bool, word_bytes: [u8], limits: Limits) -> Program
     fails Conflict {
+  // The longest keyword that matches gives its result and its length.
+  claim if succeeds {
+    every input: List<u8> {
+      every keyword in keywords {
+        if is_longest(keyword, keywords, input, ignore_case, word_bytes) {
+          gives(program_outcome(result, input), keyword)
+        }
+      }
+    }
+  }
+
+  // The default is given exactly when no keyword matches.
+  claim if succeeds {
+    every input: List<u8> {
+      (program_outcome(result, input) is :default) == every keyword in keywords {
+        not matches_start(keyword.word, input, ignore_case, word_bytes)
+      }
+    }
+  }
+
+  // A lexer that moves on by the length never passes the end of its buffer, or part of a listed
+  // word.
+  claim if succeeds {
+    every input: List<u8> {
+      if program_outcome(result, input) is :matched(word) {
+        word.length <= input.size
+          and any keyword in keywords { same_word(keyword.word, input[..word.length], ignore_case) }
+      }
+    }
+  }
+
+  // No input is read past its end, and none leads to a helper that's missing.
+  claim if succeeds {
+    every input: List<u8> { program_outcome(result, input) is not :fault }
+  }
+
+  // Nothing is read that's more than one byte beyond the length of the longest keyword.
+  claim if succeeds {
+    every length: Size {
+      if every keyword in keywords { keyword.word.size <= length } {
+        program_reads_within(result, length + 1)
+      }
+    }
+  }
+
+  // The rest are as for `plan`.
+  claim if fails conflict {
+    is_conflict(keywords, conflict.first, conflict.second, ignore_case)
+  }
+
+  claim if succeeds { is_consistent(keywords, ignore_case) }
+  claim if succeeds {
+    fits(result.entry, limits) and every helper in result.helpers { fits(helper, limits) }
+  }
+
+  claim if succeeds and longest.build(keywords, ignore_case, word_bytes) returns undivided {
+    if fits(undivided, limits) { result.entry == undivided and result.helpers.is_empty() }
+  }
+
+  claim if succeeds {
+    is_well_formed(result.entry) and every helper in result.helpers { is_well_formed(helper) }
+  }
+
+  claim if succeeds and longest.build(keywords, ignore_case, word_bytes) returns undivided {
+    if switches_within(undivided, limits.max_comparisons) { looks_only_once(result) }
+  }
+
+  claim if succeeds and limits.max_comparisons >= 256 { looks_only_once(result) }
+
+  claim terminates
+  claim never panics except ["deep recursion"]
+
   division.divide(longest.build(keywords, ignore_case, word_bytes), limits)
 }

@@ -1,10 +1,13 @@
 // Divides a tree of steps among functions that each fit the caller's limits.
 part division_proofs
 
-import ./looks { Watch, is_watched, looks, switches_within, watch_on }
+import ./looks {
+  Watch, is_watched, is_within, looks, program_reads_within, reads_within, switches_within,
+  watch_on,
+}
 import ./meaning {
   Run, are_distinct, calls_only_first, can_read, comparison_count, is_well_formed, nests_within,
-  outcome, passes, program_outcome, run_on, selects,
+  outcome, passes, program_outcome, run_on, selects, subject_of,
 }
 import ./steps { Case, Match, Program, Step, Subject, Test }
 
@@ -18,10 +21,12 @@ pub data Limits {
   max_comparisons: Limit = 1000,
 }
 
-type Divider { limits: Limits, helpers: List<Step> = [] }
+// The reach is how many bytes the undivided tree may read.
+type Divider { limits: Limits, reach: ProofOnly<Int>, helpers: List<Step> = [] }
   claim every index, helper in @helpers {
     fits(helper, @limits) and calls_only_first(helper, index) and is_well_formed(helper)
   }
+  claim every helper in @helpers { reads_within(helper, @reach) }
 
 // Whether the step can be the whole of one function.
 pub spec fn fits(step: Step, limits: Limits) -> Bool {
@@ -49,7 +54,12 @@ pub fn divide(tree: Step, limits: Limits) -> Program {
     }
   }
 
-  var divider = Divider { limits }
+  // Nor is any byte read that's further on.
+  claim every count: Int {
+    if count >= 0 and reads_within(tree, count) { program_reads_within(result, count) }
+  }
+
+  var divider = Divider { limits, reach: proof_only(reach_of(tree)) }
   entry = divider.fit(tree)
   prove every input: List<u8> { is_run_of(divider.helpers, run_on(divider.helpers, input)) } by {
     runs_agree(divider.helpers, input)
@@ -69,7 +79,7 @@ pub fn divide(tree: Step, limits: Limits) -> Program {
 // Returns a step that does the same and fits in one function. It works from the leaves up, so that
 // each helper takes as much of the tree as it can.
 fn Divider.fit(edit self, step: Step) -> Step {
-  proved require calls_only_first(step, 0), is_well_formed(step)
+  proved require calls_only_first(step, 0), is_well_formed(step), reads_within(step, @reach)
   claim @grew_from(old self) and @can_use(result)
   claim every run: Run {
     if is_run_of(@helpers, run) { stands_for(result, step, run) }
@@ -116,7 +126,7 @@ fn Divider.fit(edit self, step: Step) -> Step {
 
 // Too many tests for one function become a chain of functions, which is built from its end.
 fn Divider.fit_tests(edit self, tests: [Test], fallback: Match?, take next: Step) -> Step {
-  proved require @can_use(next)
+  proved require @can_use(next), every test in tests { is_within(subject_of(test), @reach) }
   claim @grew_from(old self) and @can_use(result)
   claim every run: Run {
     if is_run_of(@helpers, run) {
@@ -152,7 +162,7 @@ fn Divider.fit_tests(edit self, tests: [Test], fallback: Match?, take next: Step
 // So do too many cases. Each switch goes on to the next if none of its own cases match.
 fn Divider.fit_cases(edit self, subject: Subject, cases: [Case], take otherwise: Step) -> Step {
   proved require @can_use(otherwise), every case in cases { @can_nest(case.body) }
-  proved require are_distinct(cases)
+  proved require are_distinct(cases), is_within(subject, @reach)
   claim @grew_from(old self) and @can_use(result)
   claim every run: Run {
     if is_run_of(@helpers, run) and can_read(subject, run.input) {

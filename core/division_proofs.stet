@@ -4,13 +4,17 @@ part of division
 // Helpers are only ever added.
 spec fn Divider.grew_from(self, before: Divider) -> Bool {
   @limits == before.limits
+    and @reach == before.reach
     and before.helpers.size <= @helpers.size
     and every index, helper in before.helpers { @helpers[index] == helper }
 }
 
 // Whether the step could be the next function.
 spec fn Divider.can_use(self, step: Step) -> Bool {
-  fits(step, @limits) and calls_only_first(step, @helpers.size) and is_well_formed(step)
+  fits(step, @limits)
+    and calls_only_first(step, @helpers.size)
+    and is_well_formed(step)
+    and reads_within(step, @reach)
 }
 
 // Whether it's also shallow enough to be the body of a case.
@@ -113,4 +117,34 @@ proof fn watches_agree(helpers: [Step], input: [u8], position: Int) {
       looks_ignore_later_helpers(helper, index, before, after)
     }
   }
+}
+
+// The fewest bytes that the step reads within.
+spec fn reach_of(step: Step) -> Int {
+  claim 0 <= result <= (1 << 56) + 1 and reads_within(step, result)
+  claim every count: Int {
+    if count >= 0 and reads_within(step, count) { result <= count }
+  }
+
+  match step {
+    :found(_) | :matched(_) | :missing | :call(_) => 0
+    :check(tests, _, next) =>
+      max(reach_of(next), largest(tests.map(test => reach_for(subject_of(test)))))
+    :switch(subject, cases, otherwise) => max(
+      max(reach_for(subject), reach_of(otherwise)),
+      largest(cases.map(case => reach_of(case.body))),
+    )
+  }
+}
+
+spec fn reach_for(subject: Subject) -> Int {
+  if subject is :byte(position) { position + 1 } else { 0 }
+}
+
+spec fn largest(counts: [Int]) -> Int {
+  claim result >= 0 and every count in counts { count <= result }
+  claim result == 0 or counts.has(result)
+
+  last = counts.last() else return 0
+  max(largest(counts[..counts.size - 1]), last)
 }

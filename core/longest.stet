@@ -1,19 +1,106 @@
 // Decides which branches find the longest keyword at the start of the input. They read it from left
 // to right and never go back, since each knows which shorter word to return if it gets no further.
+part longest_proofs
+
+import ./looks { Watch, looks, looks_at, reads_within, switches_within }
+import ./meaning {
+  Outcome, Run, accepts, are_distinct, calls_only_first, is_well_formed, match_or_default, outcome,
+  passes, selects,
+}
 import ./steps { Case, Match, Step, Test }
-import ./tree { Conflict, Keyword, folded, pattern_of }
-import ./word_set { WordBytes }
+import ./tree {
+  Conflict, Keyword, folded, is_conflict, is_consistent, pattern_of, same_byte, same_word,
+}
+import ./word_set { WordBytes, is_word_byte }
 
 // The keywords, in lower case if case is ignored. A candidate is an index into them.
 type Matcher { keywords: List<Keyword>, ignore_case: Bool, word_bytes: WordBytes }
+  claim every keyword in @keywords {
+    every byte in keyword.word { byte == fold(byte, @ignore_case) }
+  }
+  claim every byte: u8 {
+    @word_bytes.has(byte) == @word_bytes.has(fold(byte, @ignore_case))
+  }
 
 // What to return if no candidate matches, which may depend on whether the next byte is a word byte.
 data Fallbacks { at_word_byte: Match?, otherwise: Match? }
 
+// The candidates that have the same byte at some position.
+data Group { byte: u8, members: List<Size> }
+
+// Whether the input starts with the word, and the word doesn't run on into the byte after it.
+pub spec fn matches_start(word: [u8], input: [u8], ignore_case: Bool, word_bytes: [u8]) -> Bool {
+  word.size <= input.size
+    and (every at in 0..word.size { same_byte(word[at], input[at], ignore_case) })
+    and not (0 < word.size < input.size
+      and is_word_byte(word[word.size - 1], word_bytes, ignore_case)
+      and is_word_byte(input[word.size], word_bytes, ignore_case))
+}
+
+// Whether the keyword matches at the start of the input, and none that's longer does.
+pub spec fn is_longest(
+  keyword: Keyword,
+  keywords: [Keyword],
+  input: [u8],
+  ignore_case: Bool,
+  word_bytes: [u8],
+) -> Bool {
+  matches_start(keyword.word, input, ignore_case, word_bytes) and every other in keywords {
+    if matches_start(other.word, input, ignore_case, word_bytes) {
+      other.word.size <= keyword.word.size
+    }
+  }
+}
+
+// Whether the outcome has the keyword's result and its length.
+pub spec fn gives(found: Outcome, keyword: Keyword) -> Bool {
+  found is :matched(word) and word.result == keyword.result and word.length == keyword.word.size
+}
+
+// Whether the outcome is from a longest keyword that matches, or is the default and none matches.
+pub spec fn is_answer(
+  found: Outcome,
+  keywords: [Keyword],
+  input: [u8],
+  ignore_case: Bool,
+  word_bytes: [u8],
+) -> Bool {
+  if found is :default {
+    every keyword in keywords {
+      not matches_start(keyword.word, input, ignore_case, word_bytes)
+    }
+  } else {
+    any keyword in keywords {
+      gives(found, keyword) and is_longest(keyword, keywords, input, ignore_case, word_bytes)
+    }
+  }
+}
+
 pub fn build(keywords: [Keyword], ignore_case: Bool, word_bytes: [u8]) -> Step fails Conflict {
+  claim if succeeds {
+    every run: Run {
+      is_answer(outcome(result, run), keywords, run.input, ignore_case, word_bytes)
+    }
+  }
+
+  claim if succeeds { is_sound(result, 0, keywords) }
+  claim if succeeds { is_consistent(keywords, ignore_case) }
+  claim if fails conflict {
+    is_conflict(keywords, conflict.first, conflict.second, ignore_case)
+  }
+
   if keywords.is_empty() { return :missing }
 
   lowered = keywords.map(keyword => Keyword(folded(keyword.word, ignore_case), keyword.result))
+  prove is_lowered(lowered, keywords, ignore_case)
+  prove every first in 0..keywords.size {
+    every second in 0..keywords.size {
+      is_conflict(keywords, first, second, ignore_case) == is_clash(lowered, first, second)
+    }
+  } by {
+    clash_is_conflict(lowered, keywords, ignore_case, first, second)
+  }
+
   refuse_conflicts(lowered)
   matcher = Matcher {
     keywords: lowered,
@@ -21,17 +108,42 @@ pub fn build(keywords: [Keyword], ignore_case: Bool, word_bytes: [u8]) -> Step f
     word_bytes: WordBytes(word_bytes, ignore_case),
   }
 
-  matcher.follow(List<Size>.filled_by(keywords.size, index => index), 0, 0, none)
+  indexes = List<Size>.filled_by(keywords.size, index => index)
+  step = matcher.follow(indexes, 0, 0, none)
+  prove every run: Run {
+    is_answer(outcome(step, run), keywords, run.input, ignore_case, word_bytes)
+  } by {
+    matcher.all_keywords(outcome(step, run), indexes, keywords, word_bytes, run.input)
+  }
+
+  step
 }
 
 // How many bytes at the start of the input can affect the answer.
 pub fn reach(keywords: [Keyword]) -> Int {
+  claim every keyword in keywords { keyword.word.size < result }
+  claim result == 1 or any keyword in keywords { result == keyword.word.size + 1 }
+
   (keywords.map(keyword => keyword.word.size).max() else 0) + 1
 }
 
 fn refuse_conflicts(keywords: [Keyword]) fails Conflict {
+  claim if fails conflict { is_clash(keywords, conflict.first, conflict.second) }
+  claim if succeeds {
+    every first in 0..keywords.size {
+      every second in 0..keywords.size { not is_clash(keywords, first, second) }
+    }
+  }
+
   var firsts = Map<List<u8>, Size>()
   for second, keyword in keywords {
+    invariant every word, first in firsts { first < second and keywords[first].word == word }
+    invariant every done in 0..second {
+      firsts.get(keywords[done].word) is some(first)
+        and first < second
+        and keywords[first].result == keywords[done].result
+    }
+
     first = firsts.get_or_insert(keyword.word, second)
     if keywords[first].result != keyword.result { fail Conflict { first, second } }
   }
@@ -46,24 +158,54 @@ fn Matcher.follow(
   known_length: Size,
   fallback: Match?,
 ) -> Step {
-  first = candidates.min_by(index => @keywords[index].word.size) else panic("there's a candidate")
+  proved require candidates.size > 0, @all_reach(candidates, start)
+  claim terminates
+  decreases ((1 << 56) - start, 2)
+  claim is_sound(result, start, @keywords)
+  claim every run: Run {
+    if run.input.size >= known_length and @all_agree(candidates, start, run.input) {
+      @picks(outcome(result, run), candidates, fallback, run.input)
+    }
+  }
+
+  first = @shortest(candidates)
   shortest = @keywords[first]
   length = shortest.word.size
 
   // The bytes that all the candidates share need no switch.
   var tests = List<Test>(), end = start
   while end < length and candidates.all(index => @byte(index, end) == shortest.word[end]) {
+    invariant start <= end <= length and tests.size == end - start
+    invariant @spell(tests, shortest.word, start)
+    invariant @all_share(candidates, shortest.word, start, end)
+    invariant every watch: Watch {
+      tests.count(test => looks_at(test, watch))
+        == if start <= watch.position < end { 1 } else { 0 }
+    }
+
     tests.push(:byte_is(end, pattern_of(shortest.word[end], @ignore_case)))
     end += 1
   }
 
+  // allow(deep-input): it goes n levels deep only for n keywords, the longest of at least n bytes
   next = if end < length {
     @branch(candidates, end, length, Fallbacks { at_word_byte: fallback, otherwise: fallback })
   } else {
-    @after_word(candidates, shortest, fallback)
+    @after_word(candidates, first, fallback)
   }
 
+  spec shared = tests
+  spec rest = next
   checked = checking(tests, fallback, next)
+  prove every run: Run {
+    if run.input.size >= length and @all_agree(candidates, start, run.input) {
+      @picks(outcome(checked, run), candidates, fallback, run.input)
+    }
+  } by {
+    @shared_first(shared, rest, candidates, shortest.word, start, fallback, run)
+  }
+
+  prove is_sound(checked, start, @keywords)
   if length <= known_length {
     checked
   } else {
@@ -72,7 +214,21 @@ fn Matcher.follow(
 }
 
 // Goes on from the end of a word that the input starts with, to the candidates that are longer.
-fn Matcher.after_word(self, candidates: [Size], keyword: Keyword, fallback: Match?) -> Step {
+fn Matcher.after_word(self, candidates: [Size], shortest: Size, fallback: Match?) -> Step {
+  proved require candidates.has(shortest),
+    shortest < @keywords.size,
+    @all_reach(candidates, @keywords[shortest].word.size)
+  decreases ((1 << 56) - @keywords[shortest].word.size, 1)
+
+  spec length = @keywords[shortest].word.size
+  claim is_sound(result, length, @keywords)
+  claim every run: Run {
+    if @all_agree(candidates, length, run.input) {
+      @picks(outcome(result, run), candidates, fallback, run.input)
+    }
+  }
+
+  keyword = @keywords[shortest]
   word = match_of(keyword)
   is_bounded = keyword.word.last() is some(last) and @word_bytes.has(last)
   longer = candidates.filter(index => @keywords[index].word.size > word.length)
@@ -80,6 +236,22 @@ fn Matcher.after_word(self, candidates: [Size], keyword: Keyword, fallback: Matc
 
   fallbacks = Fallbacks { at_word_byte: if is_bounded { fallback } else { word }, otherwise: word }
   next = @branch(longer, word.length, word.length + 1, fallbacks)
+  prove every run: Run {
+    if @all_agree(candidates, length, run.input) and run.input.size > length {
+      @picks(outcome(next, run), candidates, fallback, run.input)
+    }
+  } by {
+    @longer_first(
+      outcome(next, run),
+      candidates,
+      longer,
+      shortest,
+      fallback,
+      @fallback_at(fallbacks, run.input[length]),
+      run.input,
+    )
+  }
+
   :check([:length_at_least(word.length + 1)], word, next)
 }
 
@@ -92,26 +264,129 @@ fn Matcher.branch(
   known_length: Size,
   fallbacks: Fallbacks,
 ) -> Step {
-  // The cases are sorted so that the order of the keywords makes no difference to the code.
-  groups = candidates.group_by(index => @byte(index, position))
+  proved require position < known_length,
+    @all_reach(candidates, position + 1),
+    any keyword in @keywords { position <= keyword.word.size }
+  decreases ((1 << 56) - position, 0)
+  claim is_sound(result, position, @keywords)
+  claim every run: Run {
+    if run.input.size >= known_length and @all_agree(candidates, position, run.input) {
+      @picks(
+        outcome(result, run),
+        candidates,
+        @fallback_at(fallbacks, run.input[position]),
+        run.input,
+      )
+    }
+  }
+
+  groups = @groups_at(candidates, position)
   var cases = List<Case>()
-  for byte in groups.keys().sorted() {
-    fallback = if @word_bytes.has(byte) { fallbacks.at_word_byte } else { fallbacks.otherwise }
-    body = @follow(groups[byte], position + 1, known_length, fallback)
-    cases.push(Case { label: pattern_of(byte, @ignore_case), body })
+  for at, group in groups {
+    invariant cases.size == at
+    invariant every done, case in cases {
+      case.label == pattern_of(groups[done].byte, @ignore_case)
+    }
+
+    invariant every case in cases { is_sound(case.body, position + 1, @keywords) }
+    invariant every case in cases {
+      every run: Run {
+        @serves(case, candidates, position, known_length, fallbacks, run)
+      }
+    }
+
+    body = @follow(group.members, position + 1, known_length, @fallback_at(fallbacks, group.byte))
+    case = Case { label: pattern_of(group.byte, @ignore_case), body }
+    prove every run: Run {
+      @serves(case, candidates, position, known_length, fallbacks, run)
+    } by {
+      @one_more_byte(case, candidates, group, position, known_length, fallbacks, run)
+    }
+
+    cases.push(case)
   }
 
   otherwise = @fall_back(position, fallbacks)
+  prove are_distinct(cases)
+  prove every index in candidates {
+    any case in cases {
+      case.label == pattern_of(@byte(index, position), @ignore_case)
+    }
+  }
+
+  prove if cases.size > 0 {
+    is_sound(:switch(:byte(position), cases, otherwise), position, @keywords)
+  } by {
+    sound_switch(position, cases, otherwise, @keywords)
+  }
+
+  prove every run: Run {
+    if run.input.size >= known_length and @all_agree(candidates, position, run.input) {
+      @picks(
+        outcome(:switch(:byte(position), cases, otherwise), run),
+        candidates,
+        @fallback_at(fallbacks, run.input[position]),
+        run.input,
+      )
+    }
+  } by {
+    @any_case(cases, otherwise, candidates, position, known_length, fallbacks, run)
+  }
+
   if cases.is_empty() { otherwise } else { :switch(:byte(position), cases, otherwise) }
 }
 
-// Returns one of the fallbacks, going by the input's byte at the position.
+fn Matcher.fallback_at(self, fallbacks: Fallbacks, byte: u8) -> Match? {
+  if @word_bytes.has(byte) { fallbacks.at_word_byte } else { fallbacks.otherwise }
+}
+
+// Has the generated code make that choice, for the input's byte at the position.
 fn Matcher.fall_back(self, position: Size, fallbacks: Fallbacks) -> Step {
+  proved require any keyword in @keywords { position <= keyword.word.size }
+  claim is_sound(result, position + 1, @keywords)
+  claim every run: Run {
+    if position < run.input.size {
+      outcome(result, run) == match_or_default(@fallback_at(fallbacks, run.input[position]))
+    }
+  }
+
   last: Step = if fallbacks.otherwise is some(word) { :matched(word) } else { :missing }
   if fallbacks.at_word_byte == fallbacks.otherwise { return last }
 
   tests = @word_bytes.ranges.map(range => Test.byte_outside(position, range))
   checking(tests, fallbacks.at_word_byte, last)
+}
+
+fn Matcher.shortest(self, candidates: [Size]) -> Size {
+  proved require candidates.size > 0, every index in candidates { index < @keywords.size }
+  claim candidates.has(result) and result < @keywords.size
+  claim @all_reach(candidates, @keywords[result].word.size)
+
+  candidates.min_by(index => @keywords[index].word.size) else panic("there's a candidate")
+}
+
+// The groups are sorted so that the order of the keywords makes no difference to the code.
+fn Matcher.groups_at(self, candidates: [Size], position: Size) -> List<Group> {
+  proved require every index in candidates {
+    index < @keywords.size and position < @keywords[index].word.size
+  }
+
+  claim result.size <= 256
+  claim every second in 0..result.size {
+    every first in 0..second { result[first].byte != result[second].byte }
+  }
+
+  claim every group in result { @is_group(group, candidates, position) }
+  claim every index in candidates {
+    any group in result { group.byte == @byte(index, position) }
+  }
+
+  by_byte = candidates.group_by(index => @byte(index, position))
+  proof pigeonhole_in_range(by_byte.keys(), byte => Int(byte), 0, 256)
+  bytes = by_byte.keys().sorted()
+  prove every byte in bytes { by_byte.has(byte) }
+  prove every index in candidates { bytes.has(@byte(index, position)) }
+  bytes.map(byte => Group { byte, members: by_byte[byte] })
 }
 
 inline fn Matcher.byte(self, index: Size, position: Size) -> u8 { @keywords[index].word[position] }
@@ -123,6 +398,8 @@ fn checking(take tests: List<Test>, fallback: Match?, take next: Step) -> Step {
 // In UTF-8, every byte but those from 80 to BF begins a character. So a character that the word has
 // only the start of counts as one.
 fn match_of(keyword: Keyword) -> Match {
+  claim result.result == keyword.result and result.length == keyword.word.size
+
   characters = keyword.word.count(byte => byte is not 0x80..=0xbf)
   Match { result: keyword.result, length: keyword.word.size, characters }
 }

@@ -1,5 +1,6 @@
-// How often the generated code looks at one byte, for the claims. None of this is compiled.
-import ./meaning { selects }
+// How often the generated code looks at one byte, and how far it reads, for the claims. None of
+// this is compiled.
+import ./meaning { selects, subject_of }
 import ./steps { Program, Step, Subject, Test }
 
 // One call of the generated function, the position that's being watched, and how often each helper
@@ -65,4 +66,30 @@ pub spec fn switches_within(step: Step, width: Int) -> Bool {
 pub proof fn more_width(step: Step, narrow: Int, wide: Int) {
   about switches_within(step, narrow), switches_within(step, wide)
   claim if switches_within(step, narrow) and narrow <= wide { switches_within(step, wide) }
+}
+
+// Whether the step has no switch or test, of any kind, on a byte beyond the first `count`.
+pub spec fn reads_within(step: Step, count: Int) -> Bool {
+  match step {
+    :found(_) | :matched(_) | :missing | :call(_) => true
+    :check(tests, _, next) => reads_within(next, count)
+      and every test in tests { is_within(subject_of(test), count) }
+    :switch(subject, cases, otherwise) => is_within(subject, count)
+      and reads_within(otherwise, count)
+      and every case in cases { reads_within(case.body, count) }
+  }
+}
+
+pub spec fn is_within(subject: Subject, count: Int) -> Bool {
+  if subject is :byte(position) { position < count } else { true }
+}
+
+pub spec fn program_reads_within(program: Program, count: Int) -> Bool {
+  reads_within(program.entry, count)
+    and every helper in program.helpers { reads_within(helper, count) }
+}
+
+pub proof fn more_bytes(step: Step, fewer: Int, more: Int) {
+  about reads_within(step, fewer), reads_within(step, more)
+  claim if reads_within(step, fewer) and fewer <= more { reads_within(step, more) }
 }

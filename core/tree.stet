@@ -30,7 +30,7 @@ pub spec fn same_word(a: [u8], b: [u8], ignore_case: Bool) -> Bool {
   a.size == b.size and every at in 0..a.size { same_byte(a[at], b[at], ignore_case) }
 }
 
-spec fn same_byte(a: u8, b: u8, ignore_case: Bool) -> Bool {
+pub spec fn same_byte(a: u8, b: u8, ignore_case: Bool) -> Bool {
   a == b
     or (ignore_case and (('A' <= a <= 'Z' and b == a + 32) or ('A' <= b <= 'Z' and a == b + 32)))
 }

@@ -1,0 +1,357 @@
+// The terms and lemmas that longest.stet's proofs use.
+part of longest
+
+spec fn fold(byte: u8, ignore_case: Bool) -> u8 {
+  if ignore_case { byte.lower_ascii() } else { byte }
+}
+
+// Whether the step can be divided, looks at most once at each byte from `start` on and at none
+// before it, and reads at most one byte beyond the longest keyword.
+pub spec fn is_sound(step: Step, start: Int, keywords: [Keyword]) -> Bool {
+  calls_only_first(step, 0)
+    and is_well_formed(step)
+    and switches_within(step, 256)
+    and (every watch: Watch {
+      looks(step, watch) <= if watch.position >= start { 1 } else { 0 }
+    })
+    and every count: Int {
+      if every keyword in keywords { keyword.word.size < count } { reads_within(step, count) }
+    }
+}
+
+spec fn is_lowered(lowered: [Keyword], keywords: [Keyword], ignore_case: Bool) -> Bool {
+  lowered.size == keywords.size and every index, keyword in keywords {
+    lowered[index].result == keyword.result
+      and lowered[index].word.size == keyword.word.size
+      and every at, byte in keyword.word { lowered[index].word[at] == fold(byte, ignore_case) }
+  }
+}
+
+// Like `is_conflict`, for words that are in lower case already.
+spec fn is_clash(keywords: [Keyword], first: Int, second: Int) -> Bool {
+  0 <= first < keywords.size
+    and 0 <= second < keywords.size
+    and keywords[first].word == keywords[second].word
+    and keywords[first].result != keywords[second].result
+}
+
+proof fn clash_is_conflict(
+  lowered: [Keyword],
+  keywords: [Keyword],
+  ignore_case: Bool,
+  first: Int,
+  second: Int,
+) {
+  require is_lowered(lowered, keywords, ignore_case)
+  claim is_conflict(keywords, first, second, ignore_case) == is_clash(lowered, first, second)
+}
+
+// Whether each candidate has at least that many bytes.
+spec fn Matcher.all_reach(self, candidates: [Size], count: Int) -> Bool {
+  every index in candidates {
+    index < @keywords.size and count <= @keywords[index].word.size
+  }
+}
+
+// Whether the keyword and the input have the same first `count` bytes.
+spec fn Matcher.agrees(self, index: Size, count: Int, input: [u8]) -> Bool {
+  index < @keywords.size
+    and count <= @keywords[index].word.size
+    and count <= input.size
+    and every at in 0..count { @keywords[index].word[at] == fold(input[at], @ignore_case) }
+}
+
+spec fn Matcher.all_agree(self, candidates: [Size], count: Int, input: [u8]) -> Bool {
+  every index in candidates { @agrees(index, count, input) }
+}
+
+spec fn Matcher.runs_on(self, length: Int, input: [u8]) -> Bool {
+  0 < length < input.size and @word_bytes.has(input[length - 1]) and @word_bytes.has(input[length])
+}
+
+// Like `matches_start`.
+spec fn Matcher.matches(self, index: Size, input: [u8]) -> Bool {
+  index < @keywords.size
+    and @agrees(index, @keywords[index].word.size, input)
+    and not @runs_on(@keywords[index].word.size, input)
+}
+
+spec fn Matcher.wins(self, index: Size, found: Outcome, candidates: [Size], input: [u8]) -> Bool {
+  @matches(index, input) and gives(found, @keywords[index]) and every other in candidates {
+    if @matches(other, input) { @keywords[other].word.size <= @keywords[index].word.size }
+  }
+}
+
+// Like `is_answer`, but for only some of the keywords, and with a fallback in place of the default.
+spec fn Matcher.picks(
+  self,
+  found: Outcome,
+  candidates: [Size],
+  fallback: Match?,
+  input: [u8],
+) -> Bool {
+  (found == match_or_default(fallback) and every index in candidates { not @matches(index, input) })
+    or any index in candidates { @wins(index, found, candidates, input) }
+}
+
+proof fn Matcher.all_keywords(
+  self,
+  found: Outcome,
+  indexes: [Size],
+  keywords: [Keyword],
+  word_bytes: [u8],
+  input: [u8],
+) {
+  require is_lowered(@keywords, keywords, @ignore_case)
+  require indexes.size == keywords.size, every at, index in indexes { index == at }
+  require every byte: u8 {
+    @word_bytes.has(byte) == is_word_byte(byte, word_bytes, @ignore_case)
+  }
+
+  require @picks(found, indexes, none, input)
+  claim is_answer(found, keywords, input, @ignore_case, word_bytes)
+
+  prove every index, keyword in keywords {
+    indexes.has(index)
+      and @matches(index, input) == matches_start(keyword.word, input, @ignore_case, word_bytes)
+  } by {
+    prove indexes[index] == index
+    @matches_as_listed(index, keywords, word_bytes, input)
+  }
+}
+
+proof fn Matcher.matches_as_listed(
+  self,
+  index: Size,
+  keywords: [Keyword],
+  word_bytes: [u8],
+  input: [u8],
+) {
+  require is_lowered(@keywords, keywords, @ignore_case), index < keywords.size
+  require every byte: u8 {
+    @word_bytes.has(byte) == is_word_byte(byte, word_bytes, @ignore_case)
+  }
+
+  claim @matches(index, input)
+    == matches_start(keywords[index].word, input, @ignore_case, word_bytes)
+
+  word = keywords[index].word
+  if word.size <= input.size {
+    prove every at in 0..word.size {
+      same_byte(word[at], input[at], @ignore_case)
+        == (@keywords[index].word[at] == fold(input[at], @ignore_case))
+    }
+
+    if word.size > 0 and same_byte(word[word.size - 1], input[word.size - 1], @ignore_case) {
+      prove @word_bytes.has(word[word.size - 1]) == @word_bytes.has(input[word.size - 1])
+    }
+  }
+}
+
+// Whether the tests are for the word's bytes from `start` on, in order.
+spec fn Matcher.spell(self, tests: [Test], word: [u8], start: Size) -> Bool {
+  start + tests.size <= word.size and every at, test in tests {
+    test is :byte_is(position, expected)
+      and position == start + at
+      and expected == pattern_of(word[position], @ignore_case)
+  }
+}
+
+spec fn Matcher.all_share(self, candidates: [Size], word: [u8], start: Size, end: Int) -> Bool {
+  end <= word.size and @all_reach(candidates, end) and every index in candidates {
+    every at in start..end { @keywords[index].word[at] == word[at] }
+  }
+}
+
+proof fn Matcher.shared_first(
+  self,
+  tests: [Test],
+  next: Step,
+  candidates: [Size],
+  word: [u8],
+  start: Size,
+  fallback: Match?,
+  run: Run,
+) {
+  require tests.size <= Size.max_items()
+
+  spec end = start + tests.size
+
+  require @spell(tests, word, start),
+    @all_share(candidates, word, start, end),
+    end <= run.input.size
+  require every byte in word { byte == fold(byte, @ignore_case) }
+  require @all_agree(candidates, start, run.input)
+  require if @all_agree(candidates, end, run.input) {
+    @picks(outcome(next, run), candidates, fallback, run.input)
+  }
+
+  claim @picks(outcome(:check(tests, fallback, next), run), candidates, fallback, run.input)
+
+  prove every at in start..end {
+    passes(tests[at - start], run.input) == (word[at] == fold(run.input[at], @ignore_case))
+  }
+
+  if tests.find_where(test => not passes(test, run.input)) is some(at) {
+    prove word[start + at] != fold(run.input[start + at], @ignore_case)
+    prove every index in candidates { not @matches(index, run.input) }
+  } else {
+    prove @all_agree(candidates, end, run.input)
+  }
+}
+
+// The shortest candidate is the fallback of those that are longer, unless it runs on.
+proof fn Matcher.longer_first(
+  self,
+  found: Outcome,
+  candidates: [Size],
+  longer: [Size],
+  shortest: Size,
+  fallback: Match?,
+  inner: Match?,
+  input: [u8],
+) {
+  require candidates.has(shortest), shortest < @keywords.size
+
+  spec length = @keywords[shortest].word.size
+
+  require @all_agree(candidates, length, input)
+  require every index in longer {
+    candidates.has(index) and @keywords[index].word.size > length
+  }
+
+  require every index in candidates { @keywords[index].word.size == length or longer.has(index) }
+  require if @runs_on(length, input) {
+    inner == fallback
+  } else {
+    gives(match_or_default(inner), @keywords[shortest])
+  }
+
+  require @picks(found, longer, inner, input)
+
+  claim @picks(found, candidates, fallback, input)
+
+  if longer.first_where(index => @wins(index, found, longer, input)) is some(index) {
+    prove @wins(index, found, candidates, input)
+  } else if not @runs_on(length, input) {
+    prove @wins(shortest, found, candidates, input)
+  }
+}
+
+// Whether the group has just the candidates with its byte at the position, and there's one.
+spec fn Matcher.is_group(self, group: Group, candidates: [Size], position: Size) -> Bool {
+  @all_reach(candidates, position + 1)
+    and group.members.size > 0
+    and group.byte == fold(group.byte, @ignore_case)
+    and (every index in group.members {
+      candidates.has(index) and @byte(index, position) == group.byte
+    })
+    and every index in candidates {
+      if @byte(index, position) == group.byte { group.members.has(index) }
+    }
+}
+
+// Whether the case gives the answer that `branch` has to, if this run selects it.
+spec fn Matcher.serves(
+  self,
+  case: Case,
+  candidates: [Size],
+  position: Size,
+  known_length: Size,
+  fallbacks: Fallbacks,
+  run: Run,
+) -> Bool {
+  if run.input.size >= known_length
+      and @all_agree(candidates, position, run.input)
+      and selects(case.label, :byte(position), run.input) {
+    @picks(
+      outcome(case.body, run),
+      candidates,
+      @fallback_at(fallbacks, run.input[position]),
+      run.input,
+    )
+  } else {
+    true
+  }
+}
+
+proof fn Matcher.one_more_byte(
+  self,
+  case: Case,
+  candidates: [Size],
+  group: Group,
+  position: Size,
+  known_length: Size,
+  fallbacks: Fallbacks,
+  run: Run,
+) {
+  require @is_group(group, candidates, position), case.label == pattern_of(group.byte, @ignore_case)
+  require if run.input.size >= known_length and @all_agree(group.members, position + 1, run.input) {
+    @picks(outcome(case.body, run), group.members, @fallback_at(fallbacks, group.byte), run.input)
+  }
+
+  claim @serves(case, candidates, position, known_length, fallbacks, run)
+
+  if run.input.size >= known_length
+      and @all_agree(candidates, position, run.input)
+      and selects(case.label, :byte(position), run.input) {
+    prove group.byte == fold(run.input[position], @ignore_case)
+    prove @all_agree(group.members, position + 1, run.input)
+    prove every index in candidates {
+      if @matches(index, run.input) { group.members.has(index) }
+    }
+
+    prove @fallback_at(fallbacks, group.byte) == @fallback_at(fallbacks, run.input[position])
+  }
+}
+
+proof fn Matcher.any_case(
+  self,
+  cases: [Case],
+  otherwise: Step,
+  candidates: [Size],
+  position: Size,
+  known_length: Size,
+  fallbacks: Fallbacks,
+  run: Run,
+) {
+  require cases.size <= 256
+  require position < known_length <= run.input.size,
+    @all_reach(candidates, position + 1),
+    @all_agree(candidates, position, run.input)
+  require every case in cases {
+    @serves(case, candidates, position, known_length, fallbacks, run)
+  }
+
+  require every index in candidates {
+    any case in cases {
+      case.label == pattern_of(@byte(index, position), @ignore_case)
+    }
+  }
+
+  spec fallback = @fallback_at(fallbacks, run.input[position])
+
+  require outcome(otherwise, run) == match_or_default(fallback)
+
+  claim @picks(
+    outcome(:switch(:byte(position), cases, otherwise), run),
+    candidates,
+    fallback,
+    run.input,
+  )
+
+  if cases.find_where(case => selects(case.label, :byte(position), run.input)) is none {
+    prove every index in candidates {
+      @byte(index, position) != fold(run.input[position], @ignore_case)
+    }
+  }
+}
+
+proof fn sound_switch(position: Size, cases: [Case], otherwise: Step, keywords: [Keyword]) {
+  require 0 < cases.size <= 256,
+    are_distinct(cases),
+    any keyword in keywords { position <= keyword.word.size }
+  require is_sound(otherwise, position + 1, keywords),
+    every case in cases { is_sound(case.body, position + 1, keywords) }
+  claim is_sound(:switch(:byte(position), cases, otherwise), position, keywords)
+}
