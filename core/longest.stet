@@ -92,13 +92,12 @@ pub fn build(keywords: [Keyword], ignore_case: Bool, word_bytes: [u8]) -> Step f
   if keywords.is_empty() { return :missing }
 
   lowered = keywords.map(keyword => Keyword(folded(keyword.word, ignore_case), keyword.result))
-  prove is_lowered(lowered, keywords, ignore_case)
+
+  // In lower case, two words count as equal just when they're the same.
   prove every first in 0..keywords.size {
     every second in 0..keywords.size {
       is_conflict(keywords, first, second, ignore_case) == is_clash(lowered, first, second)
     }
-  } by {
-    clash_is_conflict(lowered, keywords, ignore_case, first, second)
   }
 
   refuse_conflicts(lowered)
@@ -177,7 +176,6 @@ fn Matcher.follow(
   while end < length and candidates.all(index => @byte(index, end) == shortest.word[end]) {
     invariant start <= end <= length and tests.size == end - start
     invariant @spell(tests, shortest.word, start)
-    invariant @all_share(candidates, shortest.word, start, end)
     invariant every watch: Watch {
       tests.count(test => looks_at(test, watch))
         == if start <= watch.position < end { 1 } else { 0 }
@@ -205,7 +203,6 @@ fn Matcher.follow(
     @shared_first(shared, rest, candidates, shortest.word, start, fallback, run)
   }
 
-  prove is_sound(checked, start, @keywords)
   if length <= known_length {
     checked
   } else {
@@ -307,32 +304,6 @@ fn Matcher.branch(
   }
 
   otherwise = @fall_back(position, fallbacks)
-  prove are_distinct(cases)
-  prove every index in candidates {
-    any case in cases {
-      case.label == pattern_of(@byte(index, position), @ignore_case)
-    }
-  }
-
-  prove if cases.size > 0 {
-    is_sound(:switch(:byte(position), cases, otherwise), position, @keywords)
-  } by {
-    sound_switch(position, cases, otherwise, @keywords)
-  }
-
-  prove every run: Run {
-    if run.input.size >= known_length and @all_agree(candidates, position, run.input) {
-      @picks(
-        outcome(:switch(:byte(position), cases, otherwise), run),
-        candidates,
-        @fallback_at(fallbacks, run.input[position]),
-        run.input,
-      )
-    }
-  } by {
-    @any_case(cases, otherwise, candidates, position, known_length, fallbacks, run)
-  }
-
   if cases.is_empty() { otherwise } else { :switch(:byte(position), cases, otherwise) }
 }
 

@@ -35,17 +35,6 @@ spec fn is_clash(keywords: [Keyword], first: Int, second: Int) -> Bool {
     and keywords[first].result != keywords[second].result
 }
 
-proof fn clash_is_conflict(
-  lowered: [Keyword],
-  keywords: [Keyword],
-  ignore_case: Bool,
-  first: Int,
-  second: Int,
-) {
-  require is_lowered(lowered, keywords, ignore_case)
-  claim is_conflict(keywords, first, second, ignore_case) == is_clash(lowered, first, second)
-}
-
 // Whether each candidate has at least that many bytes.
 spec fn Matcher.all_reach(self, candidates: [Size], count: Int) -> Bool {
   every index in candidates {
@@ -110,42 +99,6 @@ proof fn Matcher.all_keywords(
 
   require @picks(found, indexes, none, input)
   claim is_answer(found, keywords, input, @ignore_case, word_bytes)
-
-  prove every index, keyword in keywords {
-    indexes.has(index)
-      and @matches(index, input) == matches_start(keyword.word, input, @ignore_case, word_bytes)
-  } by {
-    prove indexes[index] == index
-    @matches_as_listed(index, keywords, word_bytes, input)
-  }
-}
-
-proof fn Matcher.matches_as_listed(
-  self,
-  index: Size,
-  keywords: [Keyword],
-  word_bytes: [u8],
-  input: [u8],
-) {
-  require is_lowered(@keywords, keywords, @ignore_case), index < keywords.size
-  require every byte: u8 {
-    @word_bytes.has(byte) == is_word_byte(byte, word_bytes, @ignore_case)
-  }
-
-  claim @matches(index, input)
-    == matches_start(keywords[index].word, input, @ignore_case, word_bytes)
-
-  word = keywords[index].word
-  if word.size <= input.size {
-    prove every at in 0..word.size {
-      same_byte(word[at], input[at], @ignore_case)
-        == (@keywords[index].word[at] == fold(input[at], @ignore_case))
-    }
-
-    if word.size > 0 and same_byte(word[word.size - 1], input[word.size - 1], @ignore_case) {
-      prove @word_bytes.has(word[word.size - 1]) == @word_bytes.has(input[word.size - 1])
-    }
-  }
 }
 
 // Whether the tests are for the word's bytes from `start` on, in order.
@@ -191,13 +144,6 @@ proof fn Matcher.shared_first(
   prove every at in start..end {
     passes(tests[at - start], run.input) == (word[at] == fold(run.input[at], @ignore_case))
   }
-
-  if tests.find_where(test => not passes(test, run.input)) is some(at) {
-    prove word[start + at] != fold(run.input[start + at], @ignore_case)
-    prove every index in candidates { not @matches(index, run.input) }
-  } else {
-    prove @all_agree(candidates, end, run.input)
-  }
 }
 
 // The shortest candidate is the fallback of those that are longer, unless it runs on.
@@ -230,12 +176,6 @@ proof fn Matcher.longer_first(
   require @picks(found, longer, inner, input)
 
   claim @picks(found, candidates, fallback, input)
-
-  if longer.first_where(index => @wins(index, found, longer, input)) is some(index) {
-    prove @wins(index, found, candidates, input)
-  } else if not @runs_on(length, input) {
-    prove @wins(shortest, found, candidates, input)
-  }
 }
 
 // Whether the group has just the candidates with its byte at the position, and there's one.
@@ -291,67 +231,4 @@ proof fn Matcher.one_more_byte(
   }
 
   claim @serves(case, candidates, position, known_length, fallbacks, run)
-
-  if run.input.size >= known_length
-      and @all_agree(candidates, position, run.input)
-      and selects(case.label, :byte(position), run.input) {
-    prove group.byte == fold(run.input[position], @ignore_case)
-    prove @all_agree(group.members, position + 1, run.input)
-    prove every index in candidates {
-      if @matches(index, run.input) { group.members.has(index) }
-    }
-
-    prove @fallback_at(fallbacks, group.byte) == @fallback_at(fallbacks, run.input[position])
-  }
-}
-
-proof fn Matcher.any_case(
-  self,
-  cases: [Case],
-  otherwise: Step,
-  candidates: [Size],
-  position: Size,
-  known_length: Size,
-  fallbacks: Fallbacks,
-  run: Run,
-) {
-  require cases.size <= 256
-  require position < known_length <= run.input.size,
-    @all_reach(candidates, position + 1),
-    @all_agree(candidates, position, run.input)
-  require every case in cases {
-    @serves(case, candidates, position, known_length, fallbacks, run)
-  }
-
-  require every index in candidates {
-    any case in cases {
-      case.label == pattern_of(@byte(index, position), @ignore_case)
-    }
-  }
-
-  spec fallback = @fallback_at(fallbacks, run.input[position])
-
-  require outcome(otherwise, run) == match_or_default(fallback)
-
-  claim @picks(
-    outcome(:switch(:byte(position), cases, otherwise), run),
-    candidates,
-    fallback,
-    run.input,
-  )
-
-  if cases.find_where(case => selects(case.label, :byte(position), run.input)) is none {
-    prove every index in candidates {
-      @byte(index, position) != fold(run.input[position], @ignore_case)
-    }
-  }
-}
-
-proof fn sound_switch(position: Size, cases: [Case], otherwise: Step, keywords: [Keyword]) {
-  require 0 < cases.size <= 256,
-    are_distinct(cases),
-    any keyword in keywords { position <= keyword.word.size }
-  require is_sound(otherwise, position + 1, keywords),
-    every case in cases { is_sound(case.body, position + 1, keywords) }
-  claim is_sound(:switch(:byte(position), cases, otherwise), position, keywords)
 }

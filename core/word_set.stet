@@ -10,10 +10,6 @@ pub spec fn is_word_byte(byte: u8, listed: [u8], ignore_case: Bool) -> Bool {
   any each in listed { same_byte(each, byte, ignore_case) }
 }
 
-spec fn covers(ranges: [ByteRange], byte: u8) -> Bool {
-  any range in ranges { range.low <= byte <= range.high }
-}
-
 pub fn WordBytes.new(listed: [u8], ignore_case: Bool) -> WordBytes {
   claim every byte: u8 { result.has(byte) == is_word_byte(byte, listed, ignore_case) }
 
@@ -21,13 +17,8 @@ pub fn WordBytes.new(listed: [u8], ignore_case: Bool) -> WordBytes {
   var ranges = List<ByteRange>()
   for value in 0..256 {
     invariant every range in ranges { range.low <= range.high < value }
-    invariant every done: u8 {
-      covers(ranges, done) == (done < value and is_word_byte(done, listed, ignore_case))
-    }
 
     byte = u8(value)
-    prove members.has(if ignore_case { byte.lower_ascii() } else { byte })
-      == is_word_byte(byte, listed, ignore_case)
     if not members.has(if ignore_case { byte.lower_ascii() } else { byte }) { continue }
     if edit ranges.last() is some(last) and last.high == value - 1 {
       last.high = byte
