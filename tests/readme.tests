@@ -56,8 +56,7 @@ test "a variable can begin with a $ in the way that the README shows" {
   expect keywords.generate(lookup_of(["a"]), syntax).contains("strlen({written})")
 }
 
-const placeholders =
-  "name type number functions body cases condition subject position value lower upper character"
+const placeholders = "name type number functions body cases condition subject position value lower upper character length characters reach low high"
 
 // C's syntax, with one template made of just these placeholders. Both the switch and its cases name
 // the subject, so that either can do without it.
@@ -82,6 +81,13 @@ fn syntax_with(field: Str, names: [Str]) -> Syntax {
     "differs" => syntax.differs = text
     "letter_differs" => syntax.letter_differs = text
     "either" => syntax.either = text
+    "longest_function" => syntax.longest_function = text
+    "longest_helper" => syntax.longest_helper = text
+    "longest_call" => syntax.longest_call = text
+    "longest_answer" => syntax.longest_answer = text
+    "text_length" => syntax.text_length = text
+    "shorter" => syntax.shorter = text
+    "between" => syntax.between = text
     else => panic("there's no such field")
   }
 
@@ -89,18 +95,36 @@ fn syntax_with(field: Str, names: [Str]) -> Syntax {
 }
 
 // The list is empty, since a template is checked even if it isn't needed.
-fn problem_with(field: Str, names: [Str]) -> TemplateProblem? {
-  _ = keywords.generate(lookup_of([]), syntax_with(field, names)) catch BadTemplate(bad) {
-    expect bad.field == field
-    return bad.problem
+fn refusal_of(syntax: Syntax, is_longest: Bool) -> BadTemplate? {
+  lookup = lookup_of([])
+  _ = (if is_longest {
+    keywords.generate_longest(lookup, syntax)
+  } else {
+    keywords.generate(lookup, syntax)
+  }) catch BadTemplate(bad) {
+    return bad
   }
 
   none
 }
 
+// Both kinds of lookup refuse a template alike, unless only a longest match needs it.
+fn problem_with(field: Str, names: [Str]) -> TemplateProblem? {
+  (_, some(for_longest)) =
+    readme.cut_text("A longest match needs these too") else panic("it has two tables")
+  syntax = syntax_with(field, names)
+  refusal = refusal_of(syntax, true)
+  expect refusal_of(syntax, false)
+    == if for_longest.contains("| `{field}`") { none } else { refusal }
+
+  bad = try refusal
+  expect bad.field == field
+  bad.problem
+}
+
 test "each template has to use, and may use, just what the README's table says" {
   rows = readme.lines().filter(line => line.starts_with("| `"))
-  expect rows.size == 15
+  expect rows.size == 22
   for row in rows {
     [_, first, has_to_use, may_use, ..] = row.split('|').list() else panic("a row has four cells")
     field = first.split('`').get(1) else panic("a field is in backticks")
