@@ -1,6 +1,7 @@
 # Notes
 ## Open questions
-None.
+1. How should a comment show a word that can't be written in one? A line break in a word, or in C a backslash at its end, would change the code or stop it building, against rules 1, 2 and 9. For now, just the bytes at fault are escaped, as in `\x0a`, and the list isn't refused.
+2. Should a space or a tab at the end of a word be escaped too? For now it's written as it is, since it breaks nothing. But it can't be seen, and a formatter may trim it.
 
 ## Rules that always hold
 1. In a lookup of the whole input, every string that I listed gets its own result. If I asked to ignore case, so does every spelling of it that differs only in ASCII case.
@@ -18,7 +19,9 @@ None.
 13. A longest match never reads more than one byte beyond the length of the longest listed word.
 14. Only the answer's expression is evaluated, and only once. A type or a result that works in a lookup of the whole input works in a longest match.
 15. In Python, a longest match from a start answers as it would for `text[start:]`, in a time that doesn't grow with the size of the text.
-16. A syntax needs the templates for a longest match only when it's used for one.
+16. A syntax needs the templates for a longest match only when it's used for one, and the one for a comment only when I ask for comments.
+17. With comments on, each place that gives a listed word's result names that word, and never another. The comment is at the end of the line on which the result ends. The default gets none, nor does a call of a helper.
+18. Comments change nothing else in the text, whatever bytes my words have, and don't count toward the limits. They're off unless I ask for them.
 
 ## Other rules
 - A string is any bytes, and may be empty. So may the list.
@@ -34,3 +37,5 @@ None.
 - A longest match may have a result written in several places, as the default is.
 - In Python, telling a `str` from bytes and encoding it happen once for each call, and don't count as a look at a byte.
 - The Python function works in a module that has its own `str`, `bytes` or `isinstance`. The only built-in function that it needs is `len`.
+- One space goes between the code and its comment.
+- If a template writes a result twice on one line, that line gets one comment.
