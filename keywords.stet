@@ -11,7 +11,7 @@ import ./core/longest { gives, is_longest, matches_start }
 import ./core/looks { looks_only_once, program_reads_within, switches_within }
 import ./core/meaning { is_well_formed, program_outcome }
 import ./core/steps { Program }
-import ./core/tree { is_conflict, is_consistent, same_word }
+import ./core/tree { answers, is_conflict, is_consistent, names, same_word }
 import ./source/printing { Printer }
 import ./source/syntax as syntaxes { Templates }
 import ./source/template
@@ -119,8 +119,28 @@ fn plan(keywords: [Keyword], ignore_case: Bool, limits: Limits) -> Program fails
     every input: List<u8> {
       every keyword in keywords {
         if same_word(keyword.word, input, ignore_case) {
-          program_outcome(result, input) == :answer(keyword.result)
+          answers(program_outcome(result, input), keyword)
         }
+      }
+    }
+  }
+
+  // The place that gives it names that word.
+  claim if succeeds {
+    every input: List<u8> {
+      every keyword in keywords {
+        if same_word(keyword.word, input, ignore_case) {
+          names(program_outcome(result, input), keyword, ignore_case)
+        }
+      }
+    }
+  }
+
+  // Someone who steps through the code is never shown a word that isn't their input.
+  claim if succeeds {
+    every input: List<u8> {
+      if program_outcome(result, input) is :answer(found) {
+        same_word(found.word, input, ignore_case)
       }
     }
   }
@@ -185,6 +205,26 @@ fn plan_longest(keywords: [Keyword], ignore_case: Bool, word_bytes: [u8], limits
         if is_longest(keyword, keywords, input, ignore_case, word_bytes) {
           gives(program_outcome(result, input), keyword)
         }
+      }
+    }
+  }
+
+  // The place that gives them names that word.
+  claim if succeeds {
+    every input: List<u8> {
+      every keyword in keywords {
+        if is_longest(keyword, keywords, input, ignore_case, word_bytes) {
+          names(program_outcome(result, input), keyword, ignore_case)
+        }
+      }
+    }
+  }
+
+  // Someone who steps through the code is never shown a word that isn't the one just matched.
+  claim if succeeds {
+    every input: List<u8> {
+      if program_outcome(result, input) is :matched(found) {
+        same_word(found.word.value, input.first_items(found.length), ignore_case)
       }
     }
   }

@@ -1,4 +1,6 @@
-import ./samples { SmallLimit, Word, interpret, named, near_misses, plain_lookup, vocabulary }
+import ./samples {
+  SmallLimit, Word, found_for, interpret, match_for, named, near_misses, plain_lookup, vocabulary,
+}
 import ./tree
 
 // Lists how deep each of a step's comparisons is.
@@ -54,7 +56,9 @@ test "a function is divided only once it's over a limit" (first: Word, others: L
 test "the largest case is the one that moves to a helper" {
   whole = tree.build(named(["a", "while", "for"]), false)
   program = divide(whole, Limits { max_comparisons: 8 })
-  expect program.helpers.size == 1 and program.helpers[0] is :check(_, none, :found("while"))
+  expect program.helpers.size == 1
+    and program.helpers[0] is :check(_, none, :found(found))
+    and found == found_for("while")
 }
 
 test "the largest limits divide nothing" {
@@ -64,9 +68,9 @@ test "the largest limits divide nothing" {
 }
 
 test "each part of a divided check returns the same match if its test fails" {
-  shorter = Match { result: "a", length: 1, characters: 1 }
+  shorter = match_for("a")
   tests: List<Test> = [:length_at_least(3), :byte_is(1, :exactly('b')), :byte_is(2, :exactly('c'))]
-  whole = Step.check(tests, shorter, :matched(Match { result: "abc", length: 3, characters: 3 }))
+  whole = Step.check(tests, shorter, :matched(match_for("abc")))
   program = divide(whole, Limits { max_comparisons: 1 })
   (input, answer) = each(("ab", "a 1"), ("axc", "a 1"), ("abx", "a 1"), ("abc", "abc 3"))
   expect program.helpers.size == 2 and interpret(program.entry, input, program.helpers) == answer

@@ -9,7 +9,7 @@ import ./meaning {
 }
 import ./steps { Case, Match, Step, Test }
 import ./tree {
-  Conflict, Keyword, folded, is_conflict, is_consistent, pattern_of, same_byte, same_word,
+  Conflict, Keyword, folded, is_conflict, is_consistent, names, pattern_of, same_byte, same_word,
 }
 import ./word_set { WordBytes, is_word_byte }
 
@@ -57,7 +57,8 @@ pub spec fn gives(found: Outcome, keyword: Keyword) -> Bool {
   found is :matched(word) and word.result == keyword.result and word.length == keyword.word.size
 }
 
-// Whether the outcome is from a longest keyword that matches, or is the default and none matches.
+// Whether the outcome is from a longest keyword that matches, and names it, or is the default and
+// none matches.
 pub spec fn is_answer(
   found: Outcome,
   keywords: [Keyword],
@@ -71,7 +72,9 @@ pub spec fn is_answer(
     }
   } else {
     any keyword in keywords {
-      gives(found, keyword) and is_longest(keyword, keywords, input, ignore_case, word_bytes)
+      gives(found, keyword)
+        and names(found, keyword, ignore_case)
+        and is_longest(keyword, keywords, input, ignore_case, word_bytes)
     }
   }
 }
@@ -370,7 +373,13 @@ fn checking(take tests: List<Test>, fallback: Match?, take next: Step) -> Step {
 // only the start of counts as one.
 fn match_of(keyword: Keyword) -> Match {
   claim result.result == keyword.result and result.length == keyword.word.size
+  claim result.word.value == keyword.word
 
   characters = keyword.word.count(byte => byte is not 0x80..=0xbf)
-  Match { result: keyword.result, length: keyword.word.size, characters }
+  Match {
+    word: Frozen.of(keyword.word),
+    result: keyword.result,
+    length: keyword.word.size,
+    characters,
+  }
 }

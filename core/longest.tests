@@ -1,6 +1,6 @@
 import ./division { Limits }
 import ./samples {
-  Families, SmallLimit, Word, answer_of, count_as_equal, interpret, named, near_starts,
+  Families, SmallLimit, Word, answer_of, count_as_equal, interpret, match_for, named, near_starts,
   plain_longest, spell, vocabulary, words_of,
 }
 
@@ -56,7 +56,7 @@ test "a longest match refuses the lists that a lookup of the whole input does" (
 
 expect reach([]) == 1 and reach(named(["<<=", "<"])) == 4
 expect build([], false, "a") == :missing
-expect build(named([""]), false, "a") == :matched(Match { result: "", length: 0, characters: 0 })
+expect build(named([""]), false, "a") == :matched(match_for(""))
 
 test "a character counts as one, even if the word has only its start" {
   (word, characters) = each(("a", 1), ("é", 1), ("a≤b", 3), ("\u{1f600}\u{7ff}", 2))
@@ -75,4 +75,11 @@ test "a word that runs on gives way to a shorter one, however far back that ende
   whole = build(named(["", "a", "a-b", "a-bb", "a-bb-"]), false, "ab")
   (input, answer) = each(("a-bbb", "a 1"), ("a-ba", "a 1"), ("a-bb-b", "a-bb- 5"), ("ab", " 0"))
   expect interpret(whole, input) == answer
+}
+
+test "a match has its word, in lower case if case is ignored" {
+  (ignore_case, shown) = each((false, "IsÉ"), (true, "isÉ"))
+  :check(_, none, :check(_, none, :matched(found))) =
+    build(named(["IsÉ"]), ignore_case, []) else panic("expected a length, some bytes and a match")
+  expect found.word.value == shown.bytes
 }

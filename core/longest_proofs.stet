@@ -65,8 +65,13 @@ spec fn Matcher.matches(self, index: Size, input: [u8]) -> Bool {
     and not @runs_on(@keywords[index].word.size, input)
 }
 
+// Like `gives` and `names`, for a keyword that's in lower case already.
+spec fn is_match_of(found: Outcome, keyword: Keyword) -> Bool {
+  gives(found, keyword) and found is :matched(given) and given.word.value == keyword.word
+}
+
 spec fn Matcher.wins(self, index: Size, found: Outcome, candidates: [Size], input: [u8]) -> Bool {
-  @matches(index, input) and gives(found, @keywords[index]) and every other in candidates {
+  @matches(index, input) and is_match_of(found, @keywords[index]) and every other in candidates {
     if @matches(other, input) { @keywords[other].word.size <= @keywords[index].word.size }
   }
 }
@@ -170,7 +175,7 @@ proof fn Matcher.longer_first(
   require if @runs_on(length, input) {
     inner == fallback
   } else {
-    gives(match_or_default(inner), @keywords[shortest])
+    is_match_of(match_or_default(inner), @keywords[shortest])
   }
 
   require @picks(found, longer, inner, input)

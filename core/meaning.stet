@@ -1,8 +1,8 @@
 // What the generated code does and how large it is, for the claims. None of this is compiled.
-import ./steps { Case, Match, Pattern, Program, Step, Subject, Test }
+import ./steps { Case, Found, Match, Pattern, Program, Step, Subject, Test }
 
 // A fault is a read past the end of the input, or a call of a helper that isn't there.
-pub spec type Outcome = answer(Text) | matched(Match) | default | fault
+pub spec type Outcome = answer(Found) | matched(Match) | default | fault
 
 // One call of the generated function: its input, and what each helper returns for that input.
 pub spec data Run { input: List<u8>, returns: List<Outcome> }
@@ -50,7 +50,7 @@ pub spec fn match_or_default(found: Match?) -> Outcome {
 
 pub spec fn outcome(step: Step, run: Run) -> Outcome {
   match step {
-    :found(result) => :answer(result)
+    :found(found) => :answer(found)
     :matched(word) => :matched(word)
     :missing => :default
     :call(index) => if index < run.returns.size { run.returns[index] } else { :fault }

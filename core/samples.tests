@@ -1,5 +1,5 @@
 // What the tests share: small vocabularies, a plain lookup, and a way to run steps.
-import ./steps { Match, Pattern, Step, Test }
+import ./steps { Found, Match, Pattern, Step, Test }
 import ./tree { Keyword }
 
 // With so few bytes, words often share some. `@` and the backtick differ in the same bit as the two
@@ -56,6 +56,13 @@ pub fn vocabulary(words: [Word], ignore_case: Bool) -> List<Keyword> {
 
 // Gives each word itself as its result.
 pub fn named(words: [Text]) -> List<Keyword> { words.map(word => Keyword(word, word)) }
+
+// What the steps have for one of those, if it's ASCII.
+pub fn found_for(word: Str) -> Found { Found { word: word.bytes, result: word } }
+
+pub fn match_for(word: Str) -> Match {
+  Match { word: Frozen.of(copy word.bytes), result: word, length: word.size, characters: word.size }
+}
 
 // The words, in each case, and all that are one byte away from any of them.
 pub fn near_misses(keywords: [Keyword]) -> List<List<u8>> {
@@ -122,7 +129,7 @@ fn passes(test: Test, input: [u8]) -> Bool {
 // Does what the generated code would. A read past the end of the input panics.
 pub fn interpret(step: Step, input: [u8], helpers: [Step] = []) -> Text? {
   match step {
-    :found(result) => result
+    :found(found) => found.result
     :matched(word) => shown(word)
     :missing => none
     :call(index) => interpret(helpers[index], input, helpers[..index])

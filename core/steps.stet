@@ -16,12 +16,17 @@ pub type Test = byte_is(Size, Pattern) | byte_outside(Size, ByteRange) | length_
 
 pub data Case { label: Pattern, body: Step }
 
-// A word that the input starts with: its result, and how long it is in bytes and in characters.
-pub data Match { result: Text, length: Size, characters: Size }
+// A word that's the whole input, and its result. Here and in a Match, the word is in lower case if
+// case is ignored.
+pub data Found { word: List<u8>, result: Text }
+
+// A word that the input starts with, its result, and how long it is in bytes and in characters. The
+// word is shared, since a long one may be the fallback of a great many checks.
+pub data Match { word: Frozen<List<u8>>, result: Text, length: Size, characters: Size }
 
 // Every step ends by returning from the generated function, so no case falls through to the next.
 pub type Step =
-  | found(Text)
+  | found(Found)
   | matched(Match)
   | missing
   // Goes on to the step unless a test fails. Then it returns the match, or with none the default.

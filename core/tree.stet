@@ -6,7 +6,7 @@ import ./meaning {
   Run, Outcome, accepts, are_distinct, calls_only_first, can_read, is_well_formed, outcome, passes,
   selects,
 }
-import ./steps { Case, Pattern, Step, Subject, Test }
+import ./steps { Case, Found, Pattern, Step, Subject, Test }
 
 // A string to recognize, and the expression in the target's language that it stands for.
 pub data Keyword { word: List<u8>, result: Text }
@@ -35,6 +35,27 @@ pub spec fn same_byte(a: u8, b: u8, ignore_case: Bool) -> Bool {
     or (ignore_case and (('A' <= a <= 'Z' and b == a + 32) or ('A' <= b <= 'Z' and a == b + 32)))
 }
 
+// Whether that's how the word is shown: as it is, or with A to Z in lower case if case is ignored.
+pub spec fn is_shown_as(word: [u8], shown: [u8], ignore_case: Bool) -> Bool {
+  shown.size == word.size and every at, byte in word {
+    shown[at] == if ignore_case and 'A' <= byte <= 'Z' { byte + 32 } else { byte }
+  }
+}
+
+// Whether the outcome has the keyword's result, in a lookup of the whole input.
+pub spec fn answers(given: Outcome, keyword: Keyword) -> Bool {
+  given is :answer(found) and found.result == keyword.result
+}
+
+// Whether the outcome, in either kind of lookup, is from a place that names the keyword's word.
+pub spec fn names(given: Outcome, keyword: Keyword, ignore_case: Bool) -> Bool {
+  match given {
+    :answer(found) => is_shown_as(keyword.word, found.word, ignore_case)
+    :matched(found) => is_shown_as(keyword.word, found.word.value, ignore_case)
+    :default | :fault => false
+  }
+}
+
 // Whether the two keywords count as equal, and have different results.
 pub spec fn is_conflict(keywords: [Keyword], first: Int, second: Int, ignore_case: Bool) -> Bool {
   0 <= first < keywords.size
@@ -56,15 +77,15 @@ spec fn is_repeat(keywords: [Keyword], index: Int, ignore_case: Bool) -> Bool {
 }
 
 // Whether the step gives this run's input the result of every keyword that it counts as equal to,
-// and the default if there's none.
+// and names one of those, or else gives the default if there's none.
 pub spec fn recognizes(step: Step, keywords: [Keyword], ignore_case: Bool, run: Run) -> Bool {
   (every keyword in keywords {
-    if same_word(keyword.word, run.input, ignore_case) {
-      outcome(step, run) == :answer(keyword.result)
-    }
+    if same_word(keyword.word, run.input, ignore_case) { answers(outcome(step, run), keyword) }
   })
-    and (outcome(step, run) is :default
-      or any keyword in keywords { same_word(keyword.word, run.input, ignore_case) })
+    and (outcome(step, run) is :default or any keyword in keywords {
+      same_word(keyword.word, run.input, ignore_case)
+        and names(outcome(step, run), keyword, ignore_case)
+    })
 }
 
 // How many pairs of the candidates a switch on this position would leave in the same case.
@@ -199,7 +220,8 @@ fn Vocabulary.separate(self, candidates: [Size], unread: [Size]) -> Step fails C
   }
 
   next: Step = if telling.is_empty() {
-    :found(@shared_result(candidates))
+    word = folded(@keywords[candidates[0]].word, @ignore_case)
+    :found(Found { word, result: @shared_result(candidates) })
   } else {
     // allow(deep-input): a tree that's n switches deep takes over n keywords of n bytes each
     @split(candidates, telling)

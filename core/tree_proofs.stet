@@ -30,12 +30,12 @@ spec fn Vocabulary.decides(
   if any position in positions { position >= run.input.size } { return true }
 
   (every index in candidates {
-    if @agrees(index, run.input, positions) {
-      outcome(step, run) == :answer(@keywords[index].result)
-    }
+    if @agrees(index, run.input, positions) { answers(outcome(step, run), @keywords[index]) }
   })
-    and (outcome(step, run) is :default
-      or any index in candidates { @agrees(index, run.input, positions) })
+    and (outcome(step, run) is :default or any index in candidates {
+      @agrees(index, run.input, positions)
+        and names(outcome(step, run), @keywords[index], @ignore_case)
+    })
 }
 
 // Like `is_conflict`, in the same way.

@@ -47,7 +47,7 @@ fn Printer.function(self, edit writer: Writer, template: Template, number: Int, 
 
 fn Printer.step(self, edit writer: Writer, step: Step) {
   match step {
-    :found(result) => @answer(edit writer, result)
+    :found(found) => @answer(edit writer, found.result)
     :matched(word) => @matched(edit writer, word)
     :missing => @missing(edit writer)
     :call(index) => @call(edit writer, index + 1)
@@ -90,7 +90,7 @@ fn Printer.match_length(self, edit writer: Writer, word: Match) {
 }
 
 fn Printer.missing(self, edit writer: Writer) {
-  @matched(edit writer, Match { result: @default, length: 0, characters: 0 })
+  @matched(edit writer, Match { word: Frozen.of([]), result: @default, length: 0, characters: 0 })
 }
 
 fn Printer.call(self, edit writer: Writer, number: Int) {
