@@ -11,7 +11,8 @@ import ./core/longest { gives, is_longest, matches_start }
 import ./core/looks { looks_only_once, program_reads_within, switches_within }
 import ./core/meaning { is_well_formed, program_outcome }
 import ./core/steps { Program }
-import ./core/tree { answers, is_conflict, is_consistent, names, same_word }
+import ./core/tree { answers, folded, is_conflict, is_consistent, names, same_word }
+import ./source/comments { Commenter }
 import ./source/printing { Printer }
 import ./source/syntax as syntaxes { Templates }
 import ./source/template
@@ -33,13 +34,16 @@ pub data Lookup {
   default: Text,
   // Whether A to Z match a to z. No other byte has a second case.
   ignore_case: Bool = false,
+  // Whether each line on which a keyword's result ends gets a comment that names its word.
+  comments: Bool = false,
 }
 
 // Returns the source of the function, after that of any helpers that it needs to fit the limits.
 pub fn generate(lookup: Lookup, syntax: Syntax, limits: Limits = Limits {}) -> Text
     fails Conflict | BadTemplate {
   // With a syntax that's accepted, a list is refused exactly when it has a conflict.
-  claim if syntaxes.read_templates(syntax) succeeds {
+  claim if syntaxes.read_templates(syntax) succeeds
+      and (not lookup.comments or syntaxes.read_comment(syntax) succeeds) {
     succeeds == is_consistent(lookup.keywords, lookup.ignore_case)
   }
 
@@ -52,7 +56,8 @@ pub fn generate(lookup: Lookup, syntax: Syntax, limits: Limits = Limits {}) -> T
   claim never panics except ["deep recursion"]
 
   templates = syntaxes.read_templates(syntax)
-  lookup.print(templates, plan(lookup.keywords, lookup.ignore_case, limits))
+  commenter = lookup.commenter(syntax)
+  lookup.print(templates, commenter, plan(lookup.keywords, lookup.ignore_case, limits))
 }
 
 // Like `generate`, but the function finds the longest keyword that its input starts with, and gives
@@ -65,7 +70,8 @@ pub fn generate_longest(
   word_bytes: [u8] = [],
 ) -> Text fails Conflict | BadTemplate {
   // It refuses the same lists as `generate`, and every other list gets a function.
-  claim if syntaxes.read_longest_templates(syntax) succeeds {
+  claim if syntaxes.read_longest_templates(syntax) succeeds
+      and (not lookup.comments or syntaxes.read_comment(syntax) succeeds) {
     succeeds == is_consistent(lookup.keywords, lookup.ignore_case)
   }
 
@@ -77,10 +83,25 @@ pub fn generate_longest(
   claim never panics except ["deep recursion"]
 
   templates = syntaxes.read_longest_templates(syntax)
-  lookup.print(templates, plan_longest(lookup.keywords, lookup.ignore_case, word_bytes, limits))
+  commenter = lookup.commenter(syntax)
+  lookup.print(
+    templates,
+    commenter,
+    plan_longest(lookup.keywords, lookup.ignore_case, word_bytes, limits),
+  )
 }
 
-fn Lookup.print(self, take templates: Templates, program: Program) -> Text {
+fn Lookup.commenter(self, syntax: Syntax) -> Commenter? fails BadTemplate {
+  if not @comments { return none }
+  Commenter(syntax, @keywords.map(keyword => folded(keyword.word, @ignore_case)))
+}
+
+fn Lookup.print(
+  self,
+  take templates: Templates,
+  take commenter: Commenter?,
+  program: Program,
+) -> Text {
   printer = Printer {
     templates,
     name: @name,
@@ -88,6 +109,7 @@ fn Lookup.print(self, take templates: Templates, program: Program) -> Text {
     default: @default,
     fresh: @fresh_name(),
     reach: longest.reach(@keywords),
+    commenter,
   }
 
   printer.print(program)

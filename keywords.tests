@@ -185,3 +185,71 @@ test "a longest match is refused for a conflict, which a word's start isn't" {
   expect generate_longest(clashing, basic_longest) fails Conflict { first: 0, second: 3 }
   _ = generate_longest(Lookup { ..clashing, ignore_case: false }, basic_longest)
 }
+
+const methods = lookup_of([Keyword("GET", "1"), Keyword("PUT", "2"), Keyword("POST", "3")])
+
+test "the template for a comment is needed only for comments" {
+  expect generate(methods, basic) == """
+    module find
+      function find(s): Token
+        if #s = 3
+          if s[2+1] <> 'T' then return other
+          if s[0+1] = 'G'
+            if s[1+1] <> 'E' then return other
+            return 1
+          if s[0+1] = 'P'
+            if s[1+1] <> 'U' then return other
+            return 2
+          return other
+        if #s = 4
+          if s[0+1] <> 'P' or s[1+1] <> 'O' or s[2+1] <> 'S' or s[3+1] <> 'T' then return other
+          return 3
+        return other
+      end
+    end
+
+    """
+  expect generate(methods, Syntax { ..basic, comment: `${` }) == generate(methods, basic)
+
+  commented = Lookup { ..methods, comments: true }
+  refusal = BadTemplate { field: "comment", problem: :lacks("word") }
+  expect generate(commented, basic) fails BadTemplate { field: "comment", problem: :lacks("word") }
+  expect generate_longest(commented, basic_longest) fails BadTemplate { field: "comment", .. }
+  expect "{refusal}" == `the template for comment has to use ${word}`
+  expect generate(commented, Syntax { ..basic, comment: `-- ${word}` })
+    .contains("return 1 -- GET\n")
+}
+
+fn with_comments(word: Str, syntax: Syntax) -> Text {
+  generate_longest(Lookup { ..lookup_of([Keyword(word, "X")]), comments: true }, syntax)
+}
+
+const dashed = Syntax { ..basic_longest, comment: `-- ${word}` }
+
+test "a comment goes at the end of each line that has the result, even the last line" {
+  twice = Syntax {
+    ..dashed,
+    file: `${functions}`,
+    longest_function: `${body}`,
+    longest_answer: "log $\{value}\nsize $\{length}\nreturn $\{value}, $\{value};",
+  }
+
+  expect with_comments("a", twice).ends_with("\nlog X -- a\nsize 1\nreturn X, X; -- a")
+}
+
+test "a comment that has a closing mark can't be closed or opened again by a word" {
+  (word, comment) = each(
+    ("*", "/* * */"),
+    ("a*/b", `/* a*\x2fb */`),
+    ("/*", `/* /\x2a */`),
+    (`\`, `/* \ */`),
+    ("", "/*  */"),
+  )
+  expect with_comments(word, Syntax { ..dashed, comment: `/* ${word} */` }).contains(" {comment}\n")
+}
+
+test "a syntax can say what breaks its comments, and otherwise gets C's rule" {
+  expect with_comments(`--\u\`, dashed).contains(`-- --\u\x5c` + "\n")
+  java = Syntax { ..dashed, comment: each(`// ${word}`, `/* ${word} */`), comment_breakers: [`\u`] }
+  expect with_comments(`\u\`, java).contains(` \\x75\`)
+}

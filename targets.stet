@@ -52,6 +52,7 @@ pub const c: Syntax = Syntax {
   differs: `${subject} != ${value}`,
   letter_differs: `(${subject} | 32) != ${lower}`,
   either: " || ",
+  comment: `// ${word}`,
   longest_function: `
     ${type} ${name}(const char *${fresh}_text_, size_t ${fresh}_size_, size_t *${fresh}_length_) {
       const unsigned char *${fresh} = (const unsigned char *)${fresh}_text_;
@@ -90,6 +91,8 @@ pub const go: Syntax = Syntax {
   differs: `${subject} != ${value}`,
   letter_differs: `${subject}|32 != ${lower}`,
   either: " || ",
+  comment: `// ${word}`,
+  comment_breakers: [],
   longest_function: "func $\{name}($\{fresh} string, $\{fresh}Length *int) $\{type} \{\n\t$\{body}\n}",
   longest_helper: "func $\{fresh}$\{name}Part$\{number}($\{fresh} string, $\{fresh}Length *int) $\{type} \{\n\t$\{body}\n}",
   longest_call: `${fresh}${name}Part${number}(${fresh}, ${fresh}Length)`,
@@ -139,6 +142,8 @@ pub const rust: Syntax = Syntax {
   differs: `${subject} != ${value}`,
   letter_differs: `(${subject} | 32) != ${lower}`,
   either: " || ",
+  comment: `// ${word}`,
+  comment_breakers: [],
   // Each result is the body of a function that returns the caller's type, as it is in a lookup of
   // the whole input. Written straight into the tuple, it couldn't use `?` or `return`.
   longest_function: `
@@ -201,6 +206,8 @@ pub const python: Syntax = Syntax {
   differs: `${subject} != ${value}`,
   letter_differs: `(${subject} | 32) != ${lower}`,
   either: " or ",
+  comment: `# ${word}`,
+  comment_breakers: [],
   // Only the part of the text that's within reach is copied and encoded. The type has three quotes
   // around it, since it may have quotes of its own.
   longest_function: `

@@ -1,5 +1,6 @@
 // Writes a program's steps in a target's syntax.
-import ../core/steps { Case, Match, Pattern, Program, Step, Subject, Test }
+import ../core/steps { Case, Found, Match, Pattern, Program, Step, Subject, Test }
+import ./comments { Commenter }
 import ./syntax { Templates }
 import ./template { Slot, Template, Writer }
 
@@ -17,6 +18,8 @@ pub data Printer {
   default: Str,
   fresh: Str,
   reach: Int,
+  // This is none if comments are off.
+  commenter: Commenter?,
 }
 
 pub fn Printer.print(self, program: Program) -> Text {
@@ -32,6 +35,7 @@ pub fn Printer.print(self, program: Program) -> Text {
     @function(edit out, @templates.function, 0, program.entry)
   })
 
+  writer.flush_comments()
   writer.text
 }
 
@@ -47,9 +51,9 @@ fn Printer.function(self, edit writer: Writer, template: Template, number: Int, 
 
 fn Printer.step(self, edit writer: Writer, step: Step) {
   match step {
-    :found(found) => @answer(edit writer, found.result)
+    :found(found) => @answer(edit writer, found)
     :matched(word) => @matched(edit writer, word)
-    :missing => @missing(edit writer)
+    :missing => @matched(edit writer, none)
     :call(index) => @call(edit writer, index + 1)
     :check(tests, fallback, next) => {
       for some_tests in tests.chunks(tests_per_guard) {
@@ -67,16 +71,25 @@ fn Printer.step(self, edit writer: Writer, step: Step) {
   }
 }
 
-fn Printer.answer(self, edit writer: Writer, value: Str) {
-  writer.expand(@templates.answer, (edit out, _) => out.add(value))
+fn Printer.answer(self, edit writer: Writer, found: Found) {
+  writer.expand(@templates.answer, (edit out, _) => @result(edit out, found.result, found.word))
 }
 
-fn Printer.matched(self, edit writer: Writer, word: Match) {
-  writer.expand(@templates.result, (edit out, slot) => match slot {
-    :name => out.add(@name)
-    :value => out.add(word.result)
-    else => @match_length(edit out, word)
+// Returns the match, or with none the default.
+fn Printer.matched(self, edit writer: Writer, matched: Match?) {
+  writer.expand(@templates.result, (edit out, slot) => match (slot, matched) {
+    (:name, _) => out.add(@name)
+    (:value, some(found)) => @result(edit out, found.result, found.word.value)
+    (:value, none) => out.add(@default)
+    (_, some(found)) => @match_length(edit out, found)
+    (_, none) => out.add("0")
   })
+}
+
+// Every listed word's result is written here.
+fn Printer.result(self, edit writer: Writer, value: Str, word: [u8]) {
+  writer.add(value)
+  if @commenter is some(commenter) { writer.comment(commenter.comment(word, @fresh)) }
 }
 
 fn Printer.match_length(self, edit writer: Writer, word: Match) {
@@ -87,10 +100,6 @@ fn Printer.match_length(self, edit writer: Writer, word: Match) {
   } else {
     writer.add("{word.length}")
   }
-}
-
-fn Printer.missing(self, edit writer: Writer) {
-  @matched(edit writer, Match { word: Frozen.of([]), result: @default, length: 0, characters: 0 })
 }
 
 fn Printer.call(self, edit writer: Writer, number: Int) {
@@ -104,10 +113,7 @@ fn Printer.call(self, edit writer: Writer, number: Int) {
 // Writes an `if` that returns the fallback, or else the default, unless all the tests pass.
 fn Printer.guard(self, edit writer: Writer, tests: [Test], fallback: Match?) {
   writer.expand(@templates.guard, (edit out, slot) => {
-    if slot is :body {
-      return if fallback is some(word) { @matched(edit out, word) } else { @missing(edit out) }
-    }
-
+    if slot is :body { return @matched(edit out, fallback) }
     for index, test in tests {
       if index > 0 {
         out.expand(@templates.either, (edit _, _) => {})

@@ -39,6 +39,12 @@ pub data Syntax {
   // What goes between two conditions, for one that's true if either is.
   either: Text,
 
+  // A comment that names a `${word}`, for the end of a line. It's needed only for comments.
+  comment: Text = "",
+  // What a comment can't hold, so that a word's last byte of it is escaped. One that ends in a line
+  // break counts only at the end of the line. These two would join the next line to it in C.
+  comment_breakers: List<Text> = ["\\\n", "??/\n"],
+
   // The rest are only for a longest match, and a syntax that's never used for one can leave them
   // out.
 
@@ -129,6 +135,10 @@ pub fn read_longest_templates(syntax: Syntax) -> Templates fails BadTemplate {
     shorter: parse("shorter", syntax.shorter, [:subject, :value]),
     between: parse("between", syntax.between, [:subject, :low, :high]),
   }
+}
+
+pub fn read_comment(syntax: Syntax) -> Template fails BadTemplate {
+  parse("comment", syntax.comment, [:word])
 }
 
 // One of the letter's two cases is enough, since a target can fold the subject to that one.

@@ -19,6 +19,7 @@ pub type Slot =
   | reach
   | low
   | high
+  | word
 
 // A slot keeps the indentation of its line, for the later lines of whatever fills it. Any template
 // may use `${fresh}`, which the writer fills in by itself.
@@ -108,7 +109,8 @@ fn parse_line(field: Str, line: Str, allowed: [Slot]) -> List<Piece> fails BadTe
   pieces
 }
 
-pub type Writer { pub readonly text: Text, indent: Text, fresh: Text }
+// The comments are waiting for the end of the current line.
+pub type Writer { pub readonly text: Text, indent: Text, fresh: Text, comments: List<Text> = [] }
   // So it can be cut at any byte.
   claim @indent.is_ascii()
 
@@ -122,7 +124,19 @@ pub fn Writer.add(edit self, text: Str) {
 }
 
 // The next line is indented once something is added to it, so that a blank line stays empty.
-pub fn Writer.end_line(edit self) { @text.add("\n") }
+pub fn Writer.end_line(edit self) {
+  @flush_comments()
+  @text.add("\n")
+}
+
+// Saves a comment for the end of the line, since it would hide any code that came after it.
+pub fn Writer.comment(edit self, take comment: Text) { @comments.push_unique(comment) }
+
+// Adds the line's comments. The last line needs a call of this if nothing ends it.
+pub fn Writer.flush_comments(edit self) {
+  for comment in @comments { @text.add(" {comment}") }
+  @comments.clear()
+}
 
 // Adds a template, and calls `fill` to add what goes in each slot.
 pub fn Writer.expand(edit self, template: Template, fill: fn(edit Writer, Slot)) {
