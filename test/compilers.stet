@@ -3,7 +3,7 @@
 import codec
 import keywords { Keyword, Lookup }
 import ./shared/bench { Drivers, Exam, Trial }
-import ./shared/lists { all_limits, inputs_near, vocabularies }
+import ./shared/lists { all_limits, hard_to_comment, inputs_near, vocabularies }
 
 const c: [u8] = embed "drivers/main.c"
 const go: [u8] = embed "drivers/main.go"
@@ -17,12 +17,20 @@ fn main() {
 
 fn all_trials() -> List<Trial> {
   var trials = List<Trial>()
-  for words in vocabularies() {
+  lists = vocabularies().map(words => (words, false)) + [(hard_to_comment(), true)]
+  for (words, comments) in lists {
     for ignore_case in [false, true] {
       // A word's result is the index of the first word that counts as equal to it.
       listed = words.map(word => Keyword(word, "{find(words, word, ignore_case)}"))
       for limits in all_limits {
-        lookup = Lookup { name: "", result_type: "", keywords: listed, default: "-1", ignore_case }
+        lookup = Lookup {
+          name: "",
+          result_type: "",
+          keywords: listed,
+          default: "-1",
+          ignore_case,
+          comments,
+        }
 
         trials.push(Trial { lookup, limits })
       }

@@ -45,6 +45,21 @@ fn try_all_limits(title: Str, words: [List<u8>]) {
 
     try_longest(title, lookup, limits)
   }
+
+  try_comments(title, Lookup { ..lookup, comments: true })
+}
+
+fn try_comments(title: Str, lookup: Lookup) {
+  start = Clock.monotonic()
+  whole = keywords.generate(lookup, targets.c)
+  longest = keywords.generate_longest(lookup, targets.c, word_bytes: "ax0123456789")
+  Console.print("  with comments: {whole.size + longest.size} bytes in {Clock.monotonic() - start}")
+
+  for source in [whole, longest] {
+    found = Set.of(source.lines().filter_map(line => line.cut_text(" //").1)).size
+    expected = lookup.keywords.size
+    if found != expected { fail WrongCount { title, expected, found } }
+  }
 }
 
 // A longest match may have a result in several places, so this only counts the different lengths.

@@ -3,7 +3,7 @@
 import codec
 import keywords { Keyword, Lookup }
 import ./shared/bench { Drivers, Exam, Trial }
-import ./shared/lists { all_limits, inputs_near, vocabularies }
+import ./shared/lists { all_limits, hard_to_comment, inputs_near, vocabularies }
 
 const c: [u8] = embed "drivers/longest.c"
 const go: [u8] = embed "drivers/longest.go"
@@ -20,6 +20,7 @@ data Example {
   listed: List<Keyword>,
   ignore_case: Bool = false,
   word_bytes: List<u8> = [],
+  comments: Bool = false,
   questions: List<Question>,
 }
 
@@ -32,6 +33,7 @@ fn main() {
       keywords: example.listed,
       default: "0",
       ignore_case: example.ignore_case,
+      comments: example.comments,
     }
 
     for limits in all_limits {
@@ -119,6 +121,18 @@ fn worked_by_hand() -> List<Example> {
         ("\{", 0, 0),
       ]),
     },
+    Example {
+      listed: [
+        Keyword("<", "101"),
+        Keyword("<<", "102"),
+        Keyword("<<=", "103"),
+        Keyword("is", "104"),
+        Keyword("is not", "105"),
+      ],
+      word_bytes: letters.bytes,
+      comments: true,
+      questions: asking([("<<x", 102, 2), ("is nothing", 104, 2)]),
+    },
   ]
 }
 
@@ -145,6 +159,13 @@ fn searched() -> List<Example> {
       examples.push(Example.searched(words, ignore_case, word_bytes, inputs))
     }
   }
+
+  // No word's comment changes an answer, or stops the code from building.
+  hard = hard_to_comment()
+  examples.push(Example {
+    ..Example.searched(hard, false, letters, inputs_near(hard)),
+    comments: true,
+  })
 
   examples
 }

@@ -61,6 +61,45 @@ pub fn vocabularies() -> List<List<List<u8>>> {
   ]
 }
 
+// Words that could end a comment, hide the line after it, or make a compiler refuse the file. With
+// each byte by itself, they have every ASCII character and much that isn't UTF-8.
+pub fn hard_to_comment() -> List<List<u8>> {
+  texts = [
+    "",
+    `a\`,
+    "\\ ",
+    "\\\t",
+    `\\`,
+    "??/",
+    "??/ ",
+    "???/",
+    "??=",
+    "*/",
+    "/*",
+    "\r\n",
+    "a\nb",
+    "a\rb",
+    `\n`,
+    `\x0a`,
+    "≤",
+    "\u{85}a",
+    "\u{2028}a",
+    "\u{feff}",
+    "\u{202e}",
+    "\u{2066}",
+    "\u{2069}",
+    "\u{200d}",
+    "\u{ffff}",
+    "\"\"\"",
+    "go:embed a",
+    "line a:1",
+    "coding: none",
+    "! a",
+    "/ a",
+  ]
+  texts.map(text => copy text.bytes) + List.filled_by(256, byte => [u8(byte)])
+}
+
 // Every input of one byte, and each word in each case, cut short, extended and with a bit flipped.
 pub fn inputs_near(words: [List<u8>]) -> List<List<u8>> {
   var inputs: List<List<u8>> = List.filled_by(256, byte => [u8(byte)]) + [[]]
