@@ -46,6 +46,11 @@ test "the README's example prints what it shows" {
   }
 
   expect readme.contains("```c\n{keywords.generate(lookup, targets.c)}```\n")
+
+  (_, some(section)) = readme.cut_text("## Comments\n") else panic("it has that heading")
+  (_, some(code)) = section.cut_text("```c\n") else panic("the section shows some code")
+  expect keywords.generate(Lookup { ..lookup, comments: true }, targets.c)
+    .contains(code.cut_text("```").0)
 }
 
 test "a variable can begin with a $ in the way that the README shows" {
@@ -56,7 +61,7 @@ test "a variable can begin with a $ in the way that the README shows" {
   expect keywords.generate(lookup_of(["a"]), syntax).contains("strlen({written})")
 }
 
-const placeholders = "name type number functions body cases condition subject position value lower upper character length characters reach low high"
+const placeholders = "name type number functions body cases condition subject position value lower upper character length characters reach low high word"
 
 // C's syntax, with one template made of just these placeholders. Both the switch and its cases name
 // the subject, so that either can do without it.
@@ -81,6 +86,7 @@ fn syntax_with(field: Str, names: [Str]) -> Syntax {
     "differs" => syntax.differs = text
     "letter_differs" => syntax.letter_differs = text
     "either" => syntax.either = text
+    "comment" => syntax.comment = text
     "longest_function" => syntax.longest_function = text
     "longest_helper" => syntax.longest_helper = text
     "longest_call" => syntax.longest_call = text
@@ -95,8 +101,8 @@ fn syntax_with(field: Str, names: [Str]) -> Syntax {
 }
 
 // The list is empty, since a template is checked even if it isn't needed.
-fn refusal_of(syntax: Syntax, is_longest: Bool) -> BadTemplate? {
-  lookup = lookup_of([])
+fn refusal_of(syntax: Syntax, is_longest: Bool, comments: Bool) -> BadTemplate? {
+  lookup = Lookup { ..lookup_of([]), comments }
   _ = (if is_longest {
     keywords.generate_longest(lookup, syntax)
   } else {
@@ -108,14 +114,17 @@ fn refusal_of(syntax: Syntax, is_longest: Bool) -> BadTemplate? {
   none
 }
 
-// Both kinds of lookup refuse a template alike, unless only a longest match needs it.
+// Both kinds of lookup refuse a template alike, unless only a longest match needs it. Asking for
+// comments makes a difference only to their own template.
 fn problem_with(field: Str, names: [Str]) -> TemplateProblem? {
   (_, some(for_longest)) =
     readme.cut_text("A longest match needs these too") else panic("it has two tables")
   syntax = syntax_with(field, names)
-  refusal = refusal_of(syntax, true)
-  expect refusal_of(syntax, false)
-    == if for_longest.contains("| `{field}`") { none } else { refusal }
+  refusal = refusal_of(syntax, true, true)
+  whole_refusal = refusal_of(syntax, false, true)
+  expect whole_refusal == if for_longest.contains("| `{field}`") { none } else { refusal }
+  expect (refusal_of(syntax, true, false), refusal_of(syntax, false, false))
+    == if field == "comment" { (none, none) } else { (refusal, whole_refusal) }
 
   bad = try refusal
   expect bad.field == field
@@ -124,7 +133,7 @@ fn problem_with(field: Str, names: [Str]) -> TemplateProblem? {
 
 test "each template has to use, and may use, just what the README's table says" {
   rows = readme.lines().filter(line => line.starts_with("| `"))
-  expect rows.size == 22
+  expect rows.size == 23
   for row in rows {
     [_, first, has_to_use, may_use, ..] = row.split('|').list() else panic("a row has four cells")
     field = first.split('`').get(1) else panic("a field is in backticks")
