@@ -30,7 +30,7 @@
 - The position that best separates the candidates is the one that tells the most pairs of them apart, and the leftmost of those that tie.
 - A byte that all the remaining candidates share is tested once, before the switch that separates them.
 - When a switch is too large, its largest cases move to helpers first. A word or a switch that's too large by itself becomes a chain of helpers, each of which calls the next.
-- Every template is checked on every call, even one that this list doesn't need. Those for a longest match are checked only for one.
+- Every template is checked on every call, even one that this list doesn't need. Those for a longest match are checked only for one, and the one for a comment only with comments on.
 - Helpers are numbered from 1, and each comes before the function that calls it.
 - One `if` makes at most four comparisons. A test of the length has an `if` to itself, so a syntax's "or" needn't stop at the first condition that's true.
 - A longest match reads its input from left to right. The empty word has no last byte, so it matches even before a word byte.
@@ -38,4 +38,5 @@
 - In Python, telling a `str` from bytes and encoding it happen once for each call, and don't count as a look at a byte.
 - The Python function works in a module that has its own `str`, `bytes` or `isinstance`. The only built-in function that it needs is `len`.
 - One space goes between the code and its comment.
+- A result that ends in a line break gets its comment on the line after that.
 - If a template writes a result twice on one line, that line gets one comment.
