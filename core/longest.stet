@@ -241,6 +241,7 @@ fn Matcher.after_word(self, candidates: [Size], shortest: Size, fallback: Match?
       @picks(outcome(next, run), candidates, fallback, run.input)
     }
   } by {
+    // A longer word wins if one matches, and otherwise this one does, unless it runs on.
     @longer_first(
       outcome(next, run),
       candidates,
