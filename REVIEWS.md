@@ -1,0 +1,34 @@
+# Reviews
+## 2027-01-09, after the ticket for comments
+### What was tried
+- 450 drawn lookups of both kinds, with comments, built as C, C++, Go, Rust and Python, and as C with `/* ${word} */`. The words had backslashes, trigraphs, comment marks, control bytes and broken UTF-8, and the limits went down to 1. The answers to about 28,000 inputs agreed with a separate model, in Python for each type of input and from every start.
+- In those, each comment read back as its own word and no other line changed. Shuffling and repeating the list changed nothing, and with comments off the text was the same as before the ticket.
+- About 45 result types in both kinds of lookup, whole and divided, and several syntaxes of a caller's own.
+- Large lists: HTML's 2,231 entities, which were also compiled, Unicode's 138,553 names, 200,000 repeats of a word, and a tree 1,000 levels deep. None took more than four seconds to generate. Python took 49 levels and refused 50, as README.md says.
+
+No generated function gave a wrong answer. The three bugs below all need unusual input.
+
+### Bugs
+1. **In Go, the comment for the word `+build` is a build constraint.**
+   - Input: `generate` or `generate_longest` with `targets.go`, `comments: true`, `+build` → 1 and `go:build` → 2, as a tool that reads Go's directives would list. Save it as f.go, in a package that has a test.
+   - Right: the package passes `go test` and survives `gofmt`, as it does with comments off. The ticket's user commits the generated code, and README.md says that what a comment can't safely hold is escaped.
+   - Seen: the line is `return 1 // +build`. `go build` passes, but `go test` fails with "misplaced +build comment". `gofmt -w f.go` exits with 0, puts `//go:build ignore` at the top of the file and joins two lines into `return 1  case 8:`. The function is then gone from the package: "undefined: f".
+2. **A line feed among the breakers spoils every word's comment.**
+   - Input: `Syntax { ..targets.go, comment_breakers: ["\n"] }`, with `comments: true` and the words `GET`, `PUT` and `<`. A line feed is the most obvious of "the texts that a comment can't hold".
+   - Right: `// GET`, `// PUT` and `// <`. README.md says that a byte is escaped only "where a word has" a breaker, and these have no line feed. The ticket wants a plain search to find each word.
+   - Seen: `// GE\x54`, `// PU\x54` and `// \x3c`, with no refusal.
+3. **Rust's type `!` works in a lookup of the whole input, but not in a longest match.**
+   - Input: `generate_longest` with `targets.rust`, the type `!`, `if` → `panic!()`, `in` → `std::process::exit(1)`, and the default `panic!()`.
+   - Right: it builds, by rule 14 of NOTES.md, since `generate`'s output does, whole or divided.
+   - Seen: rustc 1.95 refuses `-> (!, usize)` with E0658. Such a function could never return its length, so the owner may prefer to reword the rule.
+
+### For the owner to decide
+Each of these is a known gap, or looks deliberate, but could hurt a user.
+- **Blanks at the end of a word** (open question 2). With `is` → 1 and `is ` → 2 in Go, `gofmt` leaves both lines ending in `// is`. So in committed code, one comment names another word.
+- **An inherited comment.** A syntax that starts from a target, as README.md advises, and never sets `comment` isn't refused. It gets that target's mark, whatever its language is. README.md warns of this only for a longest match's templates.
+- **A block comment's marks are taken whole.** With `/** ${word} **/` in C, the word `*/` gives `/** */ **/`, which closes the comment early. `/* ${word} */` is safe.
+- **Templates with CR LF.** If a CR LF follows the result in a template, the comment goes between the two: `return 101;`, CR, ` // GET`, LF.
+- **Python's type comments.** The word `type:` gives `# type:`. Python runs it, but `ast.parse(source, type_comments=True)` fails with "invalid syntax".
+- **Rust's `impl Trait`.** A lookup of the type `impl std::fmt::Display` builds until it's divided, and then fails with E0308. README.md asks for "a plain type", and doesn't say that this isn't one.
+- **Python's `len`.** In a module that has its own `len`, such as a token for that word, a call fails with a TypeError. Only NOTES.md says so.
+- **Python's stack,** which README.md warns of. At `max_comparisons: 1`, a list of 1,021 words of four bytes was generated without a warning, and looking up one of them gave a RecursionError.
