@@ -32,3 +32,35 @@ Each of these is a known gap, or looks deliberate, but could hurt a user.
 - **Rust's `impl Trait`.** A lookup of the type `impl std::fmt::Display` builds until it's divided, and then fails with E0308. README.md asks for "a plain type", and doesn't say that this isn't one.
 - **Python's `len`.** In a module that has its own `len`, such as a token for that word, a call fails with a TypeError. Only NOTES.md says so.
 - **Python's stack,** which README.md warns of. At `max_comparisons: 1`, a list of 1,021 words of four bytes was generated without a warning, and looking up one of them gave a RecursionError.
+
+## 2027-01-09, a second review of the same code
+### What was tried
+- Two more languages, from a project that imports the package: Java with an "or" that doesn't stop early, and Perl with no switch. 240 drawn lookups of both kinds, with comments and limits down to 1, agreed with a separate model on about 34,000 inputs in each, and read nothing past the end.
+- For 500 drawn lists with ties and repeats, every switch was on the position that a separate model chose.
+- Python 3.10 to 3.13, eight kinds of `memoryview`, extreme starts, and odd names, types and results. Rust's editions 2015, 2018 and 2024, and `no_std`.
+- Breakers of a caller's own, and the time that the compilers take for 2,231 to 10,000 words.
+- 50,000 URLs with a long shared start, 4,000 words that each start the next, and 128 ranges of word bytes. Each took about a second or less to generate.
+
+The three bugs above are still open. These three are new, and need unusual input too.
+
+### Bugs
+1. **In Python, some kinds of `memoryview` get a wrong answer with no error.**
+   - Input: either kind of lookup with `targets.python`, `GET` → 1, `é` → 2 and the default 0. Pass `memoryview(b"GET").cast("c")`, or `memoryview(array.array("b", "é".encode()))`, which holds C's signed chars.
+   - Right: 1 and 2, since `bytes(view)` is the listed word. README.md says that the function takes its input as bytes and takes a `memoryview`, and names no exception.
+   - Seen: the default for both. A view of `array.array("H", [71, 69, 84])`, whose six bytes aren't listed, gets 1. A view of `ctypes.create_string_buffer(b"GET", 3)` raises NotImplementedError. Views of `bytes` are fine, even with a step.
+2. **A breaker for a blank at the end of the line does nothing.**
+   - Input: `Syntax { ..targets.go, comment_breakers: [" \n", "\t\n"] }`, with `comments: true`, `is` → 1, and `is` and a space → 2. It's the obvious way to keep gofmt from making those two comments the same (open question 2).
+   - Right: `return 2 // is\x20`. README.md says that where a word has a breaker its last byte is escaped, and that one that ends in a line feed counts at the end of the line.
+   - Seen: `return 2 // is` and a plain space, with no refusal. A final tab isn't escaped either. The breaker `";\n"` does work.
+3. **In Python, a type with a backslash or three quotes works in a lookup of the whole input, but not in a longest match.**
+   - Input: `generate_longest` with `targets.python`, and the type `Literal['"""', "x"]`, as a lexer's tokens might have, or `Literal["\n", "\t"]`.
+   - Right: both work, by rule 14 of NOTES.md. With `generate`, the module loads and `typing.get_type_hints` gives the type.
+   - Seen: with the first, loading the module fails with "SyntaxError: unterminated string literal". With the second it loads, but `typing.get_type_hints` raises a SyntaxError.
+
+### For the owner to decide
+- **A caller's breakers replace C's.** With `Syntax { ..targets.c, comment_breakers: ["TODO"] }`, comments on, `\` → 1 and `]` → 2, the first comment swallows the next `case`. Plain `gcc` says nothing, and `]` gets the default. README.md warns of leaving out a breaker, but adding one this way doesn't look like that.
+- **A result that starts with a line break,** as one from a multi-line string may. In Python, with `GET` → a line feed and `1`, and `PUT` → 2, the module doesn't load at the default limits. At `max_comparisons: 1` it loads, and `GET` gives `None`.
+- **Lower limits don't shorten an optimized build.** For the first 10,000 of Unicode's names, `rustc -O` took about 130 s with `max_comparisons` at 1,000 or at 100, and about 40 s once the helpers were marked `#[inline(never)]`. `gcc -O2` took 50 to 60 s either way. README.md gives only the time to generate.
+- **A `str` from `os.fsdecode` or `sys.argv`.** With the word `caf` and the byte E9, those bytes match, but `os.fsdecode` of them gets the default. That follows README.md's rule for lone surrogates.
+- **A Rust name that ends in `_`,** such as `match_`. Under `#![deny(warnings)]` it builds until it's divided or made a longest match, and then `match__kw_part1` or `match__kw_answer` is refused for not being snake case.
+- **Go's `string`.** In a package that has its own `string`, such as a token for that word, the output fails with "string (constant) is not a type". No page says so.
