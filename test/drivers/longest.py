@@ -16,7 +16,8 @@ def answers_of(find, form, before):
 
 
 def all_answers(find, data):
-    answers = answers_of(find, data, b"\xc3a") | {find(bytearray(data)), find(memoryview(data))}
+    answers = answers_of(find, data, b"\xc3a") | {find(bytearray(data))}
+    answers |= {find(memoryview(data).cast(code)) for code in "Bbc"}
     try:
         text = data.decode("utf-8", "surrogatepass")
     except UnicodeDecodeError:

@@ -10,7 +10,7 @@ class Token(str):
 
 
 def forms_of(data):
-    forms = [data, bytearray(data), memoryview(data)]
+    forms = [data, bytearray(data), *(memoryview(data).cast(code) for code in "Bbc")]
     try:
         text = data.decode("utf-8", "surrogatepass")
     except UnicodeDecodeError:
