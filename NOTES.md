@@ -13,7 +13,7 @@
 7. My result expressions come out exactly as I wrote them, and keep their type through any helpers. In the package's own targets, no parameter or helper hides a name that's written in them.
 8. In the package's own targets, the generated code looks at each byte at most once, unless a switch on it was divided. A test for a word byte isn't a look.
 9. In those targets, the output builds by itself (in Go, after my package clause), and exports my function, unless I made it `static`, but none of its helpers.
-10. In Python, a `str` and its UTF-8 bytes always get the same result. The length of a `str`'s longest match counts characters, and one that's partly matched counts as one.
+10. In Python, a `str` and its UTF-8 bytes always get the same result. The length of a `str`'s longest match counts characters, and one that's partly matched counts as one. A one-dimensional view of one-byte items gets the answer that `bytes(view)` would, and any other view raises an error.
 11. A lookup that builds as README.md shows still builds, with the same answers, once it's divided.
 12. A longest match gives the result and the exact length of the longest listed word that matches at the start of the input. It gives the default, with length 0, only if none does. A word that ends in a word byte doesn't match if the input's next byte is one too.
 13. A longest match never reads more than one byte beyond the length of the longest listed word.
@@ -35,7 +35,8 @@
 - One `if` makes at most four comparisons. A test of the length has an `if` to itself, so a syntax's "or" needn't stop at the first condition that's true.
 - A longest match reads its input from left to right. The empty word has no last byte, so it matches even before a word byte.
 - A longest match may have a result written in several places, as the default is.
-- In Python, telling a `str` from bytes and encoding it happen once for each call, and don't count as a look at a byte.
+- In Python, telling the input's type and getting its bytes happen once for each call, and don't count as a look at a byte. Any input that's neither a `str` nor a view, such as an `mmap`, is indexed as it is.
+- A Python lookup of the whole input copies a view only if it has a step and its format isn't `B`.
 - The Python function works in a module that has its own `str`, `bytes` or `isinstance`. The only built-in function that it needs is `len`.
 - One space goes between the code and its comment.
 - A result that ends in a line break gets its comment on the line after that.

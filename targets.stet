@@ -169,14 +169,25 @@ pub const rust: Syntax = Syntax {
 }
 
 // For Python 3.10 or later: `def name(text: str | bytes | bytearray | memoryview) -> type`. A str
-// stands for its UTF-8 bytes. The caller's module may have its own `str` or `isinstance`, such as a
-// token or the lookup itself, so the annotation is quoted and the test of the type names neither.
-// A longest match takes a `start: int = 0` too, and returns `(result, length)`.
+// stands for its UTF-8 bytes, and a view for `bytes(view)`. A longest match takes a
+// `start: int = 0` too, and returns `(result, length)`.
+//
+// The caller's module may have its own `str`, `isinstance` or `TypeError`, such as a token or the
+// lookup itself, so the annotation is quoted and the tests of the type name none of those. Plain
+// bytes and a plain str are told first, by the tests that cost least.
 pub const python: Syntax = Syntax {
   function: `
     def ${name}(${fresh}: "str | bytes | bytearray | memoryview") -> ${type}:
-        if "".__class__.__instancecheck__(${fresh}):
+        if ${fresh}.__class__ is b"".__class__:
+            pass
+        elif ${fresh}.__class__ is "".__class__ or "".__class__.__instancecheck__(${fresh}):
             ${fresh} = ${fresh}.encode("utf-8", "surrogatepass")
+        elif not ${fresh}.__class__.__name__ == "memoryview":
+            pass
+        elif not ${fresh}.ndim == ${fresh}.itemsize == 1:
+            raise (lambda: 0).__builtins__["TypeError"]("a view needs 1 dimension and 1-byte items")
+        elif not ${fresh}.format == "B":
+            ${fresh} = ${fresh}.cast("B") if ${fresh}.c_contiguous else ${fresh}.tobytes()
         ${body}
     `,
   helper: `
@@ -215,9 +226,18 @@ pub const python: Syntax = Syntax {
         if ${fresh}_start < 0:
             ${fresh}_start = 0 if ${fresh}_start < -len(${fresh}) else ${fresh}_start + len(${fresh})
         ${fresh} = ${fresh}[${fresh}_start:${fresh}_start + ${reach}]
-        ${fresh}_is_str = "".__class__.__instancecheck__(${fresh})
-        if ${fresh}_is_str:
+        ${fresh}_is_str = False
+        if ${fresh}.__class__ is b"".__class__:
+            pass
+        elif ${fresh}.__class__ is "".__class__ or "".__class__.__instancecheck__(${fresh}):
             ${fresh} = ${fresh}.encode("utf-8", "surrogatepass")
+            ${fresh}_is_str = True
+        elif not ${fresh}.__class__.__name__ == "memoryview":
+            pass
+        elif not ${fresh}.ndim == ${fresh}.itemsize == 1:
+            raise (lambda: 0).__builtins__["TypeError"]("a view needs 1 dimension and 1-byte items")
+        elif not ${fresh}.format == "B":
+            ${fresh} = ${fresh}.tobytes()
         ${body}
     `,
   longest_helper: `

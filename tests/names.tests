@@ -9,8 +9,14 @@ table Target | own_words: Str                          | more_words: Str {
   c          | "case char const h if include return size_t static stddef switch unsigned void" | ""
   go         | "case func if len return string switch" | "int"
   rust       | "_ allow fn if len match pub return u8 unreachable_patterns unused_variables" | "usize wrapping_sub"
-  python     | "__class__ __instancecheck__ bytearray bytes case def encode if len match memoryview or return str surrogatepass utf" | "bool else int tuple"
+  python     | python_words                            | "False True bool int tuple"
 }
+
+const python_words = """
+  bytearray bytes case def elif else if is lambda len match memoryview not or pass raise return str
+  __builtins__ __class__ __instancecheck__ __name__ c_contiguous cast encode format itemsize ndim
+  tobytes B TypeError a and b byte dimension items needs surrogatepass utf view
+  """
 
 // Bytes are written as numbers, so that a letter in quotes isn't taken for a name.
 fn Target.syntax(self) -> Syntax {
