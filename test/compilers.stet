@@ -15,10 +15,21 @@ fn main() {
   bench.try_all(trials, exam_for(trials), Drivers { c, go, rust, python })
 }
 
+data Listing { words: List<List<u8>>, comments: Bool = false, breakers: List<Text>? = none }
+
 fn all_trials() -> List<Trial> {
   var trials = List<Trial>()
-  lists = vocabularies().map(words => (words, false)) + [(hard_to_comment(), true)]
-  for (words, comments) in lists {
+  commented = [
+    Listing { words: hard_to_comment(), comments: true },
+    Listing {
+      words: [`\`, "]", "TODO"].map(word => copy word.bytes),
+      comments: true,
+      breakers: ["TODO"],
+    },
+  ]
+
+  for Listing { words, comments, breakers } in vocabularies().map(words => Listing { words })
+      + commented {
     for ignore_case in [false, true] {
       // A word's result is the index of the first word that counts as equal to it.
       listed = words.map(word => Keyword(word, "{find(words, word, ignore_case)}"))
@@ -32,7 +43,7 @@ fn all_trials() -> List<Trial> {
           comments,
         }
 
-        trials.push(Trial { lookup, limits })
+        trials.push(Trial { lookup, limits, breakers })
       }
     }
   }

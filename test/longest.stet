@@ -21,6 +21,7 @@ data Example {
   ignore_case: Bool = false,
   word_bytes: List<u8> = [],
   comments: Bool = false,
+  breakers: List<Text>? = none,
   questions: List<Question>,
 }
 
@@ -42,7 +43,12 @@ fn main() {
         exam.answers.add("{result} {length}\n")
       }
 
-      trials.push(Trial { lookup, limits, kind: :longest(example.word_bytes) })
+      trials.push(Trial {
+        lookup,
+        limits,
+        kind: :longest(example.word_bytes),
+        breakers: example.breakers,
+      })
     }
   }
 
@@ -132,6 +138,12 @@ fn worked_by_hand() -> List<Example> {
       word_bytes: letters.bytes,
       comments: true,
       questions: asking([("<<x", 102, 2), ("is nothing", 104, 2)]),
+    },
+    Example {
+      listed: numbered([`\`, "]", "TODO"]),
+      comments: true,
+      breakers: ["TODO"],
+      questions: asking([(`\`, 1, 1), ("]", 2, 1), ("TODO", 3, 4)]),
     },
   ]
 }

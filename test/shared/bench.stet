@@ -9,7 +9,8 @@ import ../../targets
 // A longest match has its word bytes.
 pub type Kind = whole | longest(List<u8>)
 
-pub data Trial { lookup: Lookup, limits: Limits, kind: Kind = :whole }
+// The breakers are the caller's, for a syntax that starts from each target.
+pub data Trial { lookup: Lookup, limits: Limits, kind: Kind = :whole, breakers: List<Text>? = none }
 
 // What every driver is asked, and what it has to answer, with a line for each input.
 pub data Exam { questions: Text, answers: Text }
@@ -98,10 +99,15 @@ fn Bench.names(self, prefix: Str) -> List<Text> {
   List.filled_by(@trials.size, index => "{prefix}{index}")
 }
 
-fn Bench.sources(self, names: [Text], syntax: Syntax, result_type: Str) -> Text {
+fn Bench.sources(self, names: [Text], target: Syntax, result_type: Str) -> Text {
   var all = ""
   for index, trial in @trials {
     lookup = Lookup { ..copy trial.lookup, name: names[index], result_type }
+    syntax = Syntax {
+      ..copy target,
+      comment_breakers: copy (trial.breakers else target.comment_breakers),
+    }
+
     all.add(match trial.kind {
       :whole => keywords.generate(lookup, syntax, trial.limits)
       :longest(word_bytes) => keywords.generate_longest(lookup, syntax, trial.limits, word_bytes)
