@@ -41,3 +41,45 @@ test "a caller's breakers add to C's" {
   expect shown(with_breakers(targets.c, ["TODO"]), words) == [`\x5c`, "]", `TOD\x4f`]
   expect shown(with_breakers(targets.c, []), words) == [`\x5c`, "]", "TODO"]
 }
+
+// Words and breakers are drawn from these, so that they often meet. None has an x, so every escape
+// begins with just `\x`.
+table Part  | text: Str {
+  backslash | `\`
+  trigraph  | "??/"
+  letter    | "a"
+  semicolon | ";"
+  space     | " "
+  tab       | "\t"
+  line_feed | "\n"
+}
+
+type Parts = List<Part> where it.size <= 3
+type Few = List<Parts> where it.size <= 8
+
+fn texts_of(drawn: [Parts]) -> List<Text> {
+  drawn.map(parts => parts.map(part => part.text).join(""))
+}
+
+// The positions in a word of the bytes that are escaped in its comment.
+fn escaped_in(comment: Str) -> Set<Int> {
+  var positions = Set<Int>(), rest = comment, position = 0
+  while not rest.is_empty() {
+    if rest.starts_with(`\x`) { positions.add(position) }
+    rest = rest[if rest.starts_with(`\x`) { 4 } else { 1 }..]
+    position += 1
+  }
+
+  positions
+}
+
+const all_targets: List<Syntax> = [targets.c, targets.go, targets.rust, targets.python]
+
+test "no breakers take away an escape that the target makes" (words: Few, breakers: Few) {
+  for target in all_targets {
+    alone = shown(target, texts_of(words))
+    for index, comment in shown(with_breakers(target, texts_of(breakers)), texts_of(words)) {
+      expect escaped_in(comment).has_all(escaped_in(alone[index]))
+    }
+  }
+}
