@@ -22,6 +22,7 @@
 16. A syntax needs the templates for a longest match only when it's used for one, and the one for a comment only when I ask for comments.
 17. With comments on, each place that gives a listed word's result names that word, and never another. The comment is at the end of the line on which the result ends. The default gets none, nor does a call of a helper.
 18. Comments change nothing else in the text, whatever bytes my words have, and don't count toward the limits. They're off unless I ask for them.
+19. In a syntax that starts from a target, my breakers add to what the target escapes, so none can let a comment change an answer.
 
 ## Other rules
 - A string is any bytes, and may be empty. So may the list.

@@ -6,6 +6,7 @@
 pub module
 
 import ./keywords { Syntax }
+import ./source/spelling { line_splices }
 
 // For C99 or C++: `type name(const char *text, size_t size)`. The text needs no NUL at its end.
 // The parameters end in _, because a macro can paste together a name like kw_size that's in no
@@ -53,6 +54,7 @@ pub const c: Syntax = Syntax {
   letter_differs: `(${subject} | 32) != ${lower}`,
   either: " || ",
   comment: `// ${word}`,
+  target_breakers: line_splices,
   longest_function: `
     ${type} ${name}(const char *${fresh}_text_, size_t ${fresh}_size_, size_t *${fresh}_length_) {
       const unsigned char *${fresh} = (const unsigned char *)${fresh}_text_;

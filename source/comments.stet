@@ -18,10 +18,11 @@ pub fn Commenter.comment(self, word: [u8], fresh: Str) -> Text {
 
 // A comment like `/* ${word} */` is broken by its own marks too, and not by how the word ends.
 fn breakers_of(syntax: Syntax) -> List<Text> {
-  if syntax.comment.trim_end().ends_with(`${word}`) { return syntax.comment_breakers }
+  breakers = syntax.target_breakers + syntax.comment_breakers
+  if syntax.comment.trim_end().ends_with(`${word}`) { return breakers }
 
   around = syntax.comment.replace(`${word}`, " ")
   marks = around.words().map(mark => "{mark}")
-  anywhere = syntax.comment_breakers.filter(breaker => not breaker.ends_with("\n"))
+  anywhere = breakers.filter(breaker => not breaker.ends_with("\n"))
   anywhere + marks.first_items(1) + marks.last_items(1)
 }

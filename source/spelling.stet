@@ -1,5 +1,8 @@
 // Spells a word, which may be any bytes, so that it can stand in a comment.
 
+// The breakers that would join the next line to a comment in C.
+pub const line_splices: List<Text> = ["\\\n", "??/\n"]
+
 pub type Speller {
   // What goes before an escaped byte's two hex digits.
   pub readonly escape: Text,

@@ -1,4 +1,5 @@
 // How a target language writes each part of a lookup.
+import ./spelling { line_splices }
 import ./template { BadTemplate, Slot, Template, parse }
 
 // Each field is a template, in which a placeholder such as `${body}` is filled in, and `$${` stands
@@ -42,8 +43,11 @@ pub data Syntax {
   // A comment that names a `${word}`, for the end of a line. It's needed only for comments.
   comment: Text = "",
   // What a comment can't hold, so that a word's last byte of it is escaped. One that ends in a line
-  // break counts only at the end of the line. These two would join the next line to it in C.
-  comment_breakers: List<Text> = ["\\\n", "??/\n"],
+  // break counts only at the end of the line.
+  comment_breakers: List<Text> = line_splices,
+  // More breakers, which a target sets for its language. They're apart from the others so that a
+  // syntax that starts from the target keeps them, whatever `comment_breakers` it gives.
+  target_breakers: List<Text> = [],
 
   // The rest are only for a longest match, and a syntax that's never used for one can leave them
   // out.
