@@ -42,6 +42,16 @@ test "a caller's breakers add to C's" {
   expect shown(with_breakers(targets.c, []), words) == [`\x5c`, "]", "TODO"]
 }
 
+test "only Go escapes +build, whatever breakers the caller adds" {
+  words: List<Text> = ["+build", "+build linux", "go:build", "a+build+builds"]
+  for syntax in [targets.go, with_breakers(targets.go, ["TODO"])] {
+    expect shown(syntax, words)
+      == [`+buil\x64`, `+buil\x64 linux`, "go:build", `a+buil\x64+buil\x64s`]
+  }
+
+  for target in [targets.c, targets.rust, targets.python] { expect shown(target, words) == words }
+}
+
 // Words and breakers are drawn from these, so that they often meet. None has an x, so every escape
 // begins with just `\x`.
 table Part  | text: Str {
