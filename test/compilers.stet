@@ -26,6 +26,11 @@ fn all_trials() -> List<Trial> {
       comments: true,
       breakers: ["TODO"],
     },
+    Listing {
+      words: ["+build", "+build linux", "go:build"].map(word => copy word.bytes),
+      comments: true,
+      breakers: ["TODO"],
+    },
   ]
 
   for Listing { words, comments, breakers } in vocabularies().map(words => Listing { words })

@@ -145,6 +145,11 @@ fn worked_by_hand() -> List<Example> {
       breakers: ["TODO"],
       questions: asking([(`\`, 1, 1), ("]", 2, 1), ("TODO", 3, 4)]),
     },
+    Example {
+      listed: numbered(["+build", "+build linux", "go:build"]),
+      comments: true,
+      questions: asking([("+build", 1, 6), ("+build linux", 2, 12), ("go:build", 3, 8)]),
+    },
   ]
 }
 

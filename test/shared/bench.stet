@@ -64,6 +64,11 @@ fn Bench.try_go(self) {
   exported = @run("go -C go doc -short ./lookups")
   check_exports("Go", exported.lines().map(line => line.trim_prefix("func ").cut('(').0), names)
   @grade("Go", "go -C go run .")
+
+  // Go's other tools take some comments for directives, where its compiler doesn't.
+  _ = @run("go -C go vet ./lookups")
+  _ = @run("gofmt -w go/lookups")
+  @grade("Formatted Go", "go -C go run .")
 }
 
 fn Bench.try_rust(self) {

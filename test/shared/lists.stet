@@ -61,7 +61,7 @@ pub fn vocabularies() -> List<List<List<u8>>> {
   ]
 }
 
-// Words that could end a comment, hide the line after it, or make a compiler refuse the file. With
+// Words that could end a comment, hide the line after it, or mislead a compiler or its tools. With
 // each byte by itself, they have every ASCII character and much that isn't UTF-8.
 pub fn hard_to_comment() -> List<List<u8>> {
   texts = [
@@ -91,13 +91,18 @@ pub fn hard_to_comment() -> List<List<u8>> {
     "\u{200d}",
     "\u{ffff}",
     "\"\"\"",
-    "go:embed a",
-    "line a:1",
     "coding: none",
     "! a",
     "/ a",
   ]
-  texts.map(text => copy text.bytes) + List.filled_by(256, byte => [u8(byte)])
+
+  // What Go's tools look for in a comment, alone and with more around it.
+  directives = [
+    "+build", "go:build", "go:embed", "go:generate", "go:debug", "line", "export",
+  ].flat_map(name => ["{name}", "{name} a", "{name} a:1", " {name}", "\t{name}\t!a", "//{name}"])
+  texts.map(text => copy text.bytes)
+    + directives.map(text => copy text.bytes)
+    + List.filled_by(256, byte => [u8(byte)])
 }
 
 // Every input of one byte, and each word in each case, cut short, extended and with a bit flipped.
