@@ -95,6 +95,8 @@ pub const go: Syntax = Syntax {
   either: " || ",
   comment: `// ${word}`,
   comment_breakers: [],
+  // `go vet` and gofmt take this for a build constraint, even at the end of a line.
+  target_breakers: ["+build"],
   longest_function: "func $\{name}($\{fresh} string, $\{fresh}Length *int) $\{type} \{\n\t$\{body}\n}",
   longest_helper: "func $\{fresh}$\{name}Part$\{number}($\{fresh} string, $\{fresh}Length *int) $\{type} \{\n\t$\{body}\n}",
   longest_call: `${fresh}${name}Part${number}(${fresh}, ${fresh}Length)`,
