@@ -8,6 +8,8 @@ import ../targets
 // is what this kind of lookup returns, and `is_longest` says which kind it is.
 data Trial { before: Text = "", name: Text, listed: List<Keyword>, checks: Text }
 
+const driver: [u8] = embed "drivers/hidden.py"
+
 const trials: List<Trial> = [
   Trial {
     name: "len",
@@ -30,6 +32,7 @@ fn main() {
     for limits in [Limits {}, Limits { max_nesting: 1, max_comparisons: 1 }] {
       for is_longest in [false, true] {
         for trial in trials { trial.run(folder, limits, is_longest) }
+        try_every_name(folder, limits, is_longest)
       }
     }
   })
@@ -56,4 +59,21 @@ fn Trial.run(self, folder: Path, limits: Limits, is_longest: Bool) {
     """
   io.save("{folder}/main.py", program)
   _ = exec.output("python3 main.py", exec.Start { folder })
+}
+
+// Names a lookup after each built-in that Python lets a function be named after.
+fn try_every_name(folder: Path, limits: Limits, is_longest: Bool) {
+  start = exec.Start { folder }
+  io.save("{folder}/main.py", "import builtins\nprint(*dir(builtins))")
+  io.make_folders("{folder}/named")
+  for name in exec.output("python3 main.py", start).words() {
+    if name is "False" | "None" | "True" | "__debug__" { continue }
+    io.save("{folder}/named/{name}", source_of(name, [Keyword("é", "1")], limits, is_longest))
+  }
+
+  io.save("{folder}/main.py", driver)
+  _ = exec.output(
+    if is_longest { "python3 main.py longest" } else { "python3 main.py whole" },
+    start,
+  )
 }

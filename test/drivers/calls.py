@@ -2,7 +2,7 @@
 import typing
 
 # With only these built-in names, the lookup can't import, or lean on one that a module might reuse.
-module = {"__builtins__": {"len": len, "bytes": None, "int": None}}
+module = {"__builtins__": {"bytes": None, "int": None}}
 exec(open("lookup.py").read(), module)
 find = module["find"]
 

@@ -4,7 +4,7 @@ import tracemalloc
 import typing
 
 # With only these built-in names, the lookup can't import, or lean on one that a module might reuse.
-module = {"__builtins__": {"len": len, "bytes": None}}
+module = {"__builtins__": {"bytes": None}}
 exec(open("lookup.py").read(), module)
 find = module["find"]
 
