@@ -23,6 +23,7 @@
 17. With comments on, each place that gives a listed word's result names that word, and never another. The comment is at the end of the line on which the result ends. The default gets none, nor does a call of a helper.
 18. Comments change nothing else in the text, whatever bytes my words have, and don't count toward the limits. They're off unless I ask for them.
 19. In a syntax that starts from a target, my breakers add to what the target escapes, so none can let a comment change an answer.
+20. In Python, an input of a type that README.md names gets the answer for its bytes, or rule 10's error, whatever my lookup is called and whichever built-in functions my module hides.
 
 ## Other rules
 - A string is any bytes, and may be empty. So may the list.
@@ -38,7 +39,6 @@
 - A longest match may have a result written in several places, as the default is.
 - In Python, telling the input's type and getting its bytes happen once for each call, and don't count as a look at a byte. Any input that's neither a `str` nor a view, such as an `mmap`, is indexed as it is.
 - A Python lookup of the whole input copies a view only if it has a step and its format isn't `B`.
-- The Python function works in a module that has its own `str`, `bytes` or `isinstance`. The only built-in function that it needs is `len`.
 - One space goes between the code and its comment.
 - A result that ends in a line break gets its comment on the line after that.
 - If a template writes a result twice on one line, that line gets one comment.

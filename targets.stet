@@ -176,9 +176,9 @@ pub const rust: Syntax = Syntax {
 // stands for its UTF-8 bytes, and a view for `bytes(view)`. A longest match takes a
 // `start: int = 0` too, and returns `(result, length)`.
 //
-// The caller's module may have its own `str`, `isinstance` or `TypeError`, such as a token or the
-// lookup itself, so the annotation is quoted and the tests of the type name none of those. Plain
-// bytes and a plain str are told first, by the tests that cost least.
+// The caller's module may have its own `len`, `str` or `TypeError`, such as a token or the lookup
+// itself, so the annotation is quoted and no statement names a built-in. Plain bytes and a plain
+// str are told first, by the tests that cost least.
 pub const python: Syntax = Syntax {
   function: `
     def ${name}(${fresh}: "str | bytes | bytearray | memoryview") -> ${type}:
@@ -200,7 +200,7 @@ pub const python: Syntax = Syntax {
     `,
   call: `_${name}_${fresh}_part${number}(${fresh})`,
   answer: `return ${value}`,
-  length: `len(${fresh})`,
+  length: `${fresh}.__len__()`,
   byte: `${fresh}[${position}]`,
   switch: `
     match ${subject}:
@@ -228,7 +228,7 @@ pub const python: Syntax = Syntax {
   longest_function: `
     def ${name}(${fresh}: "str | bytes | bytearray | memoryview", ${fresh}_start: "int" = 0) -> """tuple[${type}, int]""":
         if ${fresh}_start < 0:
-            ${fresh}_start = 0 if ${fresh}_start < -len(${fresh}) else ${fresh}_start + len(${fresh})
+            ${fresh}_start = 0 if ${fresh}_start < -${fresh}.__len__() else ${fresh}_start + ${fresh}.__len__()
         ${fresh} = ${fresh}[${fresh}_start:${fresh}_start + ${reach}]
         ${fresh}_is_str = False
         if ${fresh}.__class__ is b"".__class__:

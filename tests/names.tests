@@ -13,9 +13,9 @@ table Target | own_words: Str                          | more_words: Str {
 }
 
 const python_words = """
-  bytearray bytes case def elif else if is lambda len match memoryview not or pass raise return str
-  __builtins__ __class__ __instancecheck__ __name__ c_contiguous cast encode format itemsize ndim
-  tobytes B TypeError a and b byte dimension items needs surrogatepass utf view
+  bytearray bytes case def elif else if is lambda match memoryview not or pass raise return str
+  __builtins__ __class__ __instancecheck__ __len__ __name__ c_contiguous cast encode format itemsize
+  ndim tobytes B TypeError a and b byte dimension items needs surrogatepass utf view
   """
 
 // Bytes are written as numbers, so that a letter in quotes isn't taken for a name.
