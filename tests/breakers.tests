@@ -52,6 +52,18 @@ test "only Go escapes +build, whatever breakers the caller adds" {
   for target in [targets.c, targets.rust, targets.python] { expect shown(target, words) == words }
 }
 
+test "a line feed as a breaker escapes nothing more" {
+  expect shown(with_breakers(targets.go, ["\n"]), ["GET", "<", "a\nb"]) == ["GET", "<", `a\x0ab`]
+}
+
+test "a final blank is escaped only if there's a breaker for it, or C would join the lines" {
+  words: List<Text> = ["is", "is ", "is\t", "is not"]
+  expect shown(with_breakers(targets.go, [" \n", "\t\n"]), words)
+    == ["is", `is\x20`, `is\x09`, "is not"]
+  expect shown(targets.go, words) == words
+  expect shown(targets.c, [`\ `]) == [`\\x20`]
+}
+
 // Words and breakers are drawn from these, so that they often meet. None has an x, so every escape
 // begins with just `\x`.
 table Part  | text: Str {
