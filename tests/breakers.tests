@@ -97,11 +97,45 @@ fn escaped_in(comment: Str) -> Set<Int> {
 
 const all_targets: List<Syntax> = [targets.c, targets.go, targets.rust, targets.python]
 
-test "no breakers take away an escape that the target makes" (words: Few, breakers: Few) {
-  for target in all_targets {
-    alone = shown(target, texts_of(words))
-    for index, comment in shown(with_breakers(target, texts_of(breakers)), texts_of(words)) {
-      expect escaped_in(comment).has_all(escaped_in(alone[index]))
+// The positions in a word of each breaker's last byte, by README.md's rules.
+fn ends_of(breakers: [Text], word: Str) -> Set<Int> {
+  var positions = Set<Int>()
+  for breaker in breakers {
+    text = breaker.trim_suffix("\n")
+    for start in 0..word.size {
+      end = start + text.size
+      is_in_place = text == breaker or end == word.size
+      if text != "" and word[start..].starts_with(text) and is_in_place { positions.add(end - 1) }
+    }
+
+    // C's two count with blanks after them too.
+    if breaker is "\\\n" | "??/\n" and word.trim_end().ends_with(text) {
+      positions.add(word.size - 1)
     }
   }
+
+  positions
+}
+
+fn check_breakers(words: [Text], breakers: [Text]) {
+  for target in all_targets {
+    alone = shown(target, words)
+    for index, comment in shown(with_breakers(target, breakers), words) {
+      expect escaped_in(comment) == escaped_in(alone[index]).union(ends_of(breakers, words[index]))
+    }
+  }
+}
+
+test "breakers escape their own last bytes, and otherwise just what the target does" (
+  words: Few,
+  breakers: Few,
+) {
+  check_breakers(texts_of(words), texts_of(breakers))
+}
+
+test "so does each short breaker, for each short word" {
+  parts = Part.all.map(part => "{part.text}") + [""]
+  texts = parts.flat_map(first => parts.map(second => first + second))
+  ending = each("", "\n")
+  for text in texts { check_breakers(texts, [text + ending]) }
 }
