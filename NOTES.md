@@ -1,7 +1,6 @@
 # Notes
 ## Open questions
-1. How should a comment show a word that can't be written in one? A line break in a word, or in C a backslash at its end, would change the code or stop it building, against rules 1, 2 and 9. For now, just the bytes at fault are escaped, as in `\x0a`, and the list isn't refused.
-2. Should a space or a tab at the end of a word be escaped too? For now it's written as it is, since it breaks nothing. But it can't be seen, and a formatter may trim it.
+None.
 
 ## Rules that always hold
 1. In a lookup of the whole input, every string that I listed gets its own result. If I asked to ignore case, so does every spelling of it that differs only in ASCII case.
@@ -22,7 +21,7 @@
 16. A syntax needs the templates for a longest match only when it's used for one, and the one for a comment only when I ask for comments.
 17. With comments on, each place that gives a listed word's result names that word, and never another. The comment is at the end of the line on which the result ends. The default gets none, nor does a call of a helper.
 18. Comments change nothing else in the text, whatever bytes my words have, and don't count toward the limits. They're off unless I ask for them.
-19. In a syntax that starts from a target, my breakers add to what the target escapes, so none can let a comment change an answer.
+19. In a syntax that starts from a target, my breakers add to what the target escapes, so none can let a comment change an answer. They escape only words that have them.
 20. In Python, an input of a type that README.md names gets the answer for its bytes, or rule 10's error, whatever my lookup is called and whichever built-in functions my module hides.
 
 ## Other rules
@@ -39,6 +38,7 @@
 - A longest match may have a result written in several places, as the default is.
 - In Python, telling the input's type and getting its bytes happen once for each call, and don't count as a look at a byte. Any input that's neither a `str` nor a view, such as an `mmap`, is indexed as it is.
 - A Python lookup of the whole input copies a view only if it has a step and its format isn't `B`.
+- An empty breaker escapes nothing.
 - One space goes between the code and its comment.
 - A result that ends in a line break gets its comment on the line after that.
 - If a template writes a result twice on one line, that line gets one comment.

@@ -64,13 +64,17 @@ table is_harmless(character: Char) -> Bool {
   else                                   => true
 }
 
-// Whether the word's first `end` bytes finish a breaker. Blanks at the end of a line don't count,
-// since C's compilers join lines even if there are some after the backslash.
+// Whether the word's first `end` bytes finish a breaker.
 fn Speller.breaks_at(self, word: [u8], end: Size) -> Bool {
   proved require end <= word.size
 
   @breakers.any(breaker => match breaker.strip_suffix("\n") {
-    some(ending) => end == word.size and word.trim_end().ends_with(ending)
+    // Neither of these has a last byte that a comment could show.
+    _ if breaker is "" | "\n" => false
     none => word[..end].ends_with(breaker)
+    // C's compilers join lines even if there are blanks after the backslash.
+    some(ending) if line_splices.has(breaker) =>
+      end == word.size and word.trim_end().ends_with(ending)
+    some(ending) => end == word.size and word.ends_with(ending)
   })
 }

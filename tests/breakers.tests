@@ -13,15 +13,17 @@ fn shown(syntax: Syntax, words: [Text]) -> List<Text> {
     comments: true,
   }
 
-  lines = [Limits {}, Limits { max_nesting: 1, max_comparisons: 1 }]
+  source = [Limits {}, Limits { max_nesting: 1, max_comparisons: 1 }]
     .map(limits => {
       keywords.generate(lookup, syntax, limits) + keywords.generate_longest(lookup, syntax, limits)
     })
     .join("")
 
+  lines = source.lines().filter(line => line.contains("RESULT_"))
   mark = syntax.comment.cut(' ').0
   words.map(word => {
-    places = lines.lines().filter(line => line.contains(result_of(word, words)))
+    result = result_of(word, words)
+    places = lines.filter(line => line.contains(result))
     comments = places.map(line => line.cut_text(" {mark}").1 else panic("a result has a comment"))
     expect places.size >= 4 and comments.all(comment => comment == comments[0])
     "{comments[0].trim_prefix(" ")}"
@@ -136,6 +138,5 @@ test "breakers escape their own last bytes, and otherwise just what the target d
 test "so does each short breaker, for each short word" {
   parts = Part.all.map(part => "{part.text}") + [""]
   texts = parts.flat_map(first => parts.map(second => first + second))
-  ending = each("", "\n")
-  for text in texts { check_breakers(texts, [text + ending]) }
+  check_breakers(texts, [texts[each(0..texts.size)] + each("", "\n")])
 }

@@ -61,6 +61,15 @@ test "a variable can begin with a $ in the way that the README shows" {
   expect keywords.generate(lookup_of(["a"]), syntax).contains("strlen({written})")
 }
 
+test "a word's final blank is escaped in the way that the README shows" {
+  expect readme.contains(`Syntax { ..targets.go, comment_breakers: [" \n", "\t\n"] }`)
+  expect readme.contains(`// is\x20`)
+
+  syntax = Syntax { ..targets.go, comment_breakers: [" \n", "\t\n"] }
+  expect keywords.generate(Lookup { ..lookup_of(["is "]), comments: true }, syntax)
+    .contains(`// is\x20`)
+}
+
 const placeholders = "name type number functions body cases condition subject position value lower upper character length characters reach low high word"
 
 // C's syntax, with one template made of just these placeholders. Both the switch and its cases name
