@@ -1,5 +1,5 @@
 import ./core/samples { named }
-import ./targets
+import ./test/shared/fixtures { Target, lookup_of }
 
 // A made-up language with no switch, whose positions count from 1.
 const basic = Syntax {
@@ -20,13 +20,15 @@ const basic = Syntax {
   either: " or ",
 }
 
-fn lookup_of(take keywords: List<Keyword>, ignore_case: Bool = false) -> Lookup {
-  Lookup { name: "find", result_type: "Token", keywords, default: "other", ignore_case }
+fn token_lookup(take listed: List<Keyword>, ignore_case: Bool = false) -> Lookup {
+  Lookup { ..lookup_of(listed, ignore_case, default: "other"), result_type: "Token" }
 }
 
 test "a lookup is written in the caller's syntax" {
-  lookup =
-    lookup_of([Keyword("in", "IN"), Keyword("i2", "I2"), Keyword("-", "MINUS")], ignore_case: true)
+  lookup = token_lookup(
+    [Keyword("in", "IN"), Keyword("i2", "I2"), Keyword("-", "MINUS")],
+    ignore_case: true,
+  )
   expect generate(lookup, basic, Limits { max_nesting: 2, max_comparisons: 3 }) == """
     module find
       local function find1(s): Token
@@ -52,32 +54,35 @@ test "a lookup is written in the caller's syntax" {
 }
 
 test "an empty list gives a function that returns the default" {
-  expect generate(lookup_of([]), basic)
+  expect generate(token_lookup([]), basic)
     == "module find\n  function find(s): Token\n    return other\n  end\nend\n"
 }
 
 test "a byte that might need an escape is written as a number" {
-  source = generate(lookup_of([Keyword("'\"\\`\n ~é", "X")]), basic)
+  source = generate(token_lookup([Keyword("'\"\\`\n ~é", "X")]), basic)
   expect source.contains("if s[0+1] <> 39 or s[1+1] <> 34 or s[2+1] <> 92 or s[3+1] <> 96 then")
   expect source.contains("if s[4+1] <> 10 or s[5+1] <> ' ' or s[6+1] <> '~' or s[7+1] <> 195 then")
   expect source.contains("if s[8+1] <> 169 then")
 }
 
 test "a length is never written as a character" {
-  expect generate(lookup_of([Keyword("x".repeat(65), "X")]), basic).contains("if #s = 65\n")
+  expect generate(token_lookup([Keyword("x".repeat(65), "X")]), basic).contains("if #s = 65\n")
 }
 
 test "results and the default come out as they were written" (result: Text, default: Text) {
   awkward = "{result} $\{value} $$\{\n  second line"
-  source = generate(Lookup { ..lookup_of([Keyword("a", awkward)]), default }, basic)
+  source = generate(Lookup { ..token_lookup([Keyword("a", awkward)]), default }, basic)
   expect source.contains("return {awkward}\n") and source.contains("return {default}\n")
 }
 
-test "every target writes them as they are too, even in a helper" (result: Text, default: Text) {
+test "every target writes results and the default as they were written, even in a helper" (
+  result: Text,
+  default: Text,
+) {
   awkward = "{result} $\{value} $$\{\n  second line"
-  lookup = Lookup { ..lookup_of([Keyword("ab", awkward)]), default: "<{default}>" }
-  for syntax in [targets.c, targets.go, targets.rust, targets.python] {
-    source = generate(lookup, syntax, Limits { max_comparisons: 1 })
+  lookup = Lookup { ..token_lookup([Keyword("ab", awkward)]), default: "<{default}>" }
+  for target in Target.all {
+    source = generate(lookup, target.syntax, Limits { max_comparisons: 1 })
 
     // The default follows a wrong length, and each wrong byte.
     expect source.contains("return {awkward}") and source.count("return <{default}>") >= 3
@@ -86,7 +91,7 @@ test "every target writes them as they are too, even in a helper" (result: Text,
 
 test "a syntax gets a name that's nowhere in the lookup's code, in any case" {
   (result, fresh) = each(("IF", "kw"), ("KW_IF", "kw0"), ("kw0 + Kw00", "kw000"), ("kw1", "kw0"))
-  source = generate(lookup_of([Keyword("a", result)]), Syntax { ..basic, length: `#${fresh}` })
+  source = generate(token_lookup([Keyword("a", result)]), Syntax { ..basic, length: `#${fresh}` })
   expect source.contains("if #{fresh} = 1\n")
 }
 
@@ -96,17 +101,19 @@ test "a conflict's message points to both keywords" {
 }
 
 test "a conflict or a bad template is refused" {
-  clashing =
-    lookup_of([Keyword("Host", "1"), Keyword("Date", "2"), Keyword("HOST", "3")], ignore_case: true)
+  clashing = token_lookup(
+    [Keyword("Host", "1"), Keyword("Date", "2"), Keyword("HOST", "3")],
+    ignore_case: true,
+  )
   expect generate(clashing, basic) fails Conflict { first: 0, second: 2 }
-  expect generate(lookup_of(named(["a"])), Syntax { ..basic, byte: "s[0]" }) fails BadTemplate {
+  expect generate(token_lookup(named(["a"])), Syntax { ..basic, byte: "s[0]" }) fails BadTemplate {
     field: "byte",
     problem: :lacks("position"),
   }
 }
 
 test "a syntax that never looks at the subject, or at a letter, is refused" {
-  lookup = lookup_of(named(["a"]))
+  lookup = token_lookup(named(["a"]))
   expect generate(lookup, Syntax { ..basic, case: `case ${value}: ${body}` }) fails BadTemplate {
     field: "case",
     problem: :lacks("subject"),
@@ -137,7 +144,7 @@ const basic_longest = Syntax {
 }
 
 test "a longest match is written in the caller's syntax" {
-  lookup = lookup_of([Keyword("...", "DOTS"), Keyword(".", "DOT")])
+  lookup = token_lookup([Keyword("...", "DOTS"), Keyword(".", "DOT")])
   expect generate_longest(lookup, basic_longest, Limits { max_comparisons: 4 }) == """
     module find
       local function find1(s): Token, size
@@ -160,14 +167,14 @@ test "a longest match is written in the caller's syntax" {
 }
 
 test "word bytes are tested as ranges, and only after a word that ends in one" {
-  lookup = lookup_of([Keyword("b", "B"), Keyword("+", "PLUS")])
+  lookup = token_lookup([Keyword("b", "B"), Keyword("+", "PLUS")])
   source = generate_longest(lookup, basic_longest, word_bytes: "cab\0")
   expect source.contains("if s[1+1] in 0..0 or s[1+1] in 'a'..'c' then return other and 0\n")
   expect source.count("..") == 2
 }
 
 test "the templates for a longest match are needed only for one" {
-  lookup = lookup_of(named(["a"]))
+  lookup = token_lookup(named(["a"]))
   expect generate_longest(lookup, basic) fails BadTemplate {
     field: "longest_function",
     problem: :lacks("body"),
@@ -179,14 +186,14 @@ test "the templates for a longest match are needed only for one" {
 
 test "a longest match is refused for a conflict, which a word's start isn't" {
   listed = [Keyword("order", "1"), Keyword("order by", "2"), Keyword("[", "3")]
-  _ = generate_longest(lookup_of(listed, ignore_case: true), basic_longest)
+  _ = generate_longest(token_lookup(listed, ignore_case: true), basic_longest)
 
-  clashing = lookup_of(listed + [Keyword("ORDER", "4")], ignore_case: true)
+  clashing = token_lookup(listed + [Keyword("ORDER", "4")], ignore_case: true)
   expect generate_longest(clashing, basic_longest) fails Conflict { first: 0, second: 3 }
   _ = generate_longest(Lookup { ..clashing, ignore_case: false }, basic_longest)
 }
 
-const methods = lookup_of([Keyword("GET", "1"), Keyword("PUT", "2"), Keyword("POST", "3")])
+const methods = token_lookup([Keyword("GET", "1"), Keyword("PUT", "2"), Keyword("POST", "3")])
 
 test "the template for a comment is needed only for comments" {
   expect generate(methods, basic) == """
@@ -221,7 +228,7 @@ test "the template for a comment is needed only for comments" {
 }
 
 fn with_comments(word: Str, syntax: Syntax) -> Text {
-  generate_longest(Lookup { ..lookup_of([Keyword(word, "X")]), comments: true }, syntax)
+  generate_longest(Lookup { ..token_lookup([Keyword(word, "X")]), comments: true }, syntax)
 }
 
 const dashed = Syntax { ..basic_longest, comment: `-- ${word}` }

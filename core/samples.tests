@@ -116,7 +116,7 @@ pub fn plain_longest(
 // How the tests write a longest match's answer.
 pub fn answer_of(result: Str, length: Size) -> Text { "{result} {length}" }
 
-fn shown(word: Match) -> Text { answer_of(word.result, word.length) }
+fn text_of(word: Match) -> Text { answer_of(word.result, word.length) }
 
 fn passes(test: Test, input: [u8]) -> Bool {
   match test {
@@ -130,11 +130,11 @@ fn passes(test: Test, input: [u8]) -> Bool {
 pub fn interpret(step: Step, input: [u8], helpers: [Step] = []) -> Text? {
   match step {
     :found(found) => found.result
-    :matched(word) => shown(word)
+    :matched(word) => text_of(word)
     :missing => none
     :call(index) => interpret(helpers[index], input, helpers[..index])
     :check(tests, fallback, next) => {
-      if tests.any(test => not passes(test, input)) { return fallback.map(shown) }
+      if tests.any(test => not passes(test, input)) { return fallback.map(text_of) }
       interpret(next, input, helpers)
     }
     :switch(subject, cases, otherwise) => {

@@ -1,22 +1,14 @@
 // Reads the comments that a caller gets from a target, with breakers of their own.
-import keywords { Keyword, Limits, Lookup, Syntax }
+import keywords { Keyword, Syntax }
 import ../targets
+import ../test/shared/fixtures { Target, both_kinds, default_and_tightest, lookup_of }
 
 // What follows the mark in each word's comment. It has to be the same everywhere, in both kinds of
 // lookup, whole or divided.
-fn shown(syntax: Syntax, words: [Text]) -> List<Text> {
-  lookup = Lookup {
-    name: "find",
-    result_type: "int",
-    keywords: words.map(word => Keyword(word, result_of(word, words))),
-    default: "0",
-    comments: true,
-  }
-
-  source = [Limits {}, Limits { max_nesting: 1, max_comparisons: 1 }]
-    .map(limits => {
-      keywords.generate(lookup, syntax, limits) + keywords.generate_longest(lookup, syntax, limits)
-    })
+fn comments_for(syntax: Syntax, words: [Text]) -> List<Text> {
+  lookup = lookup_of(words.map(word => Keyword(word, result_of(word, words))), comments: true)
+  source = default_and_tightest
+    .flat_map(limits => both_kinds.map(kind => kind.generate(lookup, syntax, limits)))
     .join("")
 
   lines = source.lines().filter(line => line.contains("RESULT_"))
@@ -40,30 +32,33 @@ fn with_breakers(target: Syntax, breakers: [Text]) -> Syntax {
 
 test "a caller's breakers add to C's" {
   words: List<Text> = [`\`, "]", "TODO"]
-  expect shown(with_breakers(targets.c, ["TODO"]), words) == [`\x5c`, "]", `TOD\x4f`]
-  expect shown(with_breakers(targets.c, []), words) == [`\x5c`, "]", "TODO"]
+  expect comments_for(with_breakers(targets.c, ["TODO"]), words) == [`\x5c`, "]", `TOD\x4f`]
+  expect comments_for(with_breakers(targets.c, []), words) == [`\x5c`, "]", "TODO"]
 }
 
 test "only Go escapes +build, whatever breakers the caller adds" {
   words: List<Text> = ["+build", "+build linux", "go:build", "a+build+builds"]
   for syntax in [targets.go, with_breakers(targets.go, ["TODO"])] {
-    expect shown(syntax, words)
+    expect comments_for(syntax, words)
       == [`+buil\x64`, `+buil\x64 linux`, "go:build", `a+buil\x64+buil\x64s`]
   }
 
-  for target in [targets.c, targets.rust, targets.python] { expect shown(target, words) == words }
+  for target in [targets.c, targets.rust, targets.python] {
+    expect comments_for(target, words) == words
+  }
 }
 
 test "a line feed as a breaker escapes nothing more" {
-  expect shown(with_breakers(targets.go, ["\n"]), ["GET", "<", "a\nb"]) == ["GET", "<", `a\x0ab`]
+  expect comments_for(with_breakers(targets.go, ["\n"]), ["GET", "<", "a\nb"])
+    == ["GET", "<", `a\x0ab`]
 }
 
 test "a final blank is escaped only if there's a breaker for it, or C would join the lines" {
   words: List<Text> = ["is", "is ", "is\t", "is not"]
-  expect shown(with_breakers(targets.go, [" \n", "\t\n"]), words)
+  expect comments_for(with_breakers(targets.go, [" \n", "\t\n"]), words)
     == ["is", `is\x20`, `is\x09`, "is not"]
-  expect shown(targets.go, words) == words
-  expect shown(targets.c, [`\ `]) == [`\\x20`]
+  expect comments_for(targets.go, words) == words
+  expect comments_for(targets.c, [`\ `]) == [`\\x20`]
 }
 
 // Words and breakers are drawn from these, so that they often meet. None has an x, so every escape
@@ -97,8 +92,6 @@ fn escaped_in(comment: Str) -> Set<Int> {
   positions
 }
 
-const all_targets: List<Syntax> = [targets.c, targets.go, targets.rust, targets.python]
-
 // The positions in a word of each breaker's last byte, by README.md's rules.
 fn ends_of(breakers: [Text], word: Str) -> Set<Int> {
   var positions = Set<Int>()
@@ -120,9 +113,9 @@ fn ends_of(breakers: [Text], word: Str) -> Set<Int> {
 }
 
 fn check_breakers(words: [Text], breakers: [Text]) {
-  for target in all_targets {
-    alone = shown(target, words)
-    for index, comment in shown(with_breakers(target, breakers), words) {
+  for target in Target.all {
+    alone = comments_for(target.syntax, words)
+    for index, comment in comments_for(with_breakers(target.syntax, breakers), words) {
       expect escaped_in(comment) == escaped_in(alone[index]).union(ends_of(breakers, words[index]))
     }
   }
@@ -135,7 +128,7 @@ test "breakers escape their own last bytes, and otherwise just what the target d
   check_breakers(texts_of(words), texts_of(breakers))
 }
 
-test "so does each short breaker, for each short word" {
+test "each short breaker escapes just its own last byte, in each short word" {
   parts = Part.all.map(part => "{part.text}") + [""]
   texts = parts.flat_map(first => parts.map(second => first + second))
   check_breakers(texts, [texts[each(0..texts.size)] + each("", "\n")])

@@ -1,16 +1,15 @@
 // Measures the text that a caller gets, in each target, without looking at the plan behind it.
-import keywords { Keyword, Limits, Lookup, Syntax }
+import keywords { Keyword, Limits, Lookup }
 import ../core/samples {
   CrowdedWord, Families, SmallLimit, Word, named, spell, vocabulary, words_of,
 }
-import ../targets
+import ../test/shared/fixtures { Kind, Target, lookup_of, loosest }
 
 data Measure { nesting: Int = 0, comparisons: Int = 0 }
 
 // Drawn trees are seldom deeper than this, so a higher limit would seldom divide one.
 type LowLimit = Int where 1 <= it <= 4
 
-const syntaxes: List<Syntax> = [targets.c, targets.go, targets.rust, targets.python]
 const blank = ascii_set(" \t")
 
 // Returns the measure of each function in the source. Every target indents what a branch holds.
@@ -44,29 +43,16 @@ fn is_uncounted(line: Str) -> Bool {
   line.starts_with("fn find_kw_answer") or line.contains("if kw_start < ")
 }
 
-fn lookup_of(take listed: List<Keyword>, ignore_case: Bool) -> Lookup {
-  Lookup { name: "find", result_type: "int", keywords: listed, default: "0", ignore_case }
-}
-
 fn Measure.is_within(self, limits: Limits) -> Bool {
   @nesting <= limits.max_nesting and @comparisons <= limits.max_comparisons
 }
 
-const loosest = Limits { max_nesting: Int.max_value(), max_comparisons: Int.max_value() }
-
 // Each function is within the limits, and there's just one if the whole lookup is.
-fn check_limits(lookup: Lookup, limits: Limits) {
-  check_text(limits, (syntax, each) => keywords.generate(lookup, syntax, each))
-}
-
-fn check_longest(lookup: Lookup, word_bytes: [u8], limits: Limits) {
-  check_text(limits, (syntax, each) => keywords.generate_longest(lookup, syntax, each, word_bytes))
-}
-
-fn check_text<E>(limits: Limits, generate: fn(Syntax, Limits) -> Text fails E) {
-  for syntax in syntaxes {
-    [whole] = measure(generate(syntax, loosest)) else panic("nothing is divided")
-    functions = measure(generate(syntax, limits))
+fn check_limits(kind: Kind, lookup: Lookup, limits: Limits) {
+  for target in Target.all {
+    [whole] =
+      measure(kind.generate(lookup, target.syntax, loosest)) else panic("nothing is divided")
+    functions = measure(kind.generate(lookup, target.syntax, limits))
     expect functions.all(function => function.is_within(limits))
     expect (functions.size == 1) == whole.is_within(limits)
   }
@@ -75,8 +61,9 @@ fn check_text<E>(limits: Limits, generate: fn(Syntax, Limits) -> Text fails E) {
 test "a function that was counted by hand gets that measure in every target" {
   // Two lengths. Then a shared T, two cases and a byte in each, or else six bytes.
   lookup = lookup_of(named(["GET", "PUT", "DELETE"]), each(false, true))
-  for syntax in syntaxes {
-    expect measure(keywords.generate(lookup, syntax)) == [Measure { nesting: 3, comparisons: 13 }]
+  for target in Target.all {
+    expect measure(keywords.generate(lookup, target.syntax))
+      == [Measure { nesting: 3, comparisons: 13 }]
   }
 }
 
@@ -89,25 +76,25 @@ test "every function in the text is within the limits" (
 ) {
   lookup =
     lookup_of(vocabulary(words + crowded.map(word => word.symbols()), ignore_case), ignore_case)
-  check_limits(lookup, Limits { max_nesting, max_comparisons })
+  check_limits(:whole, lookup, Limits { max_nesting, max_comparisons })
 
   // With both limits, the lower one would hide a fault in the other.
-  check_limits(lookup, Limits { ..loosest, max_nesting })
-  check_limits(lookup, Limits { ..loosest, max_comparisons })
+  check_limits(:whole, lookup, Limits { ..loosest, max_nesting })
+  check_limits(:whole, lookup, Limits { ..loosest, max_comparisons })
 }
 
 test "a switch on every byte, and a long word, are within the limits" {
   words = List<List<u8>>.filled_by(256, byte => [u8(byte)]) + [List.filled(1500, u8('x'))]
   lookup = lookup_of(words.map(word => Keyword(word, "1")), each(false, true))
-  check_limits(lookup, Limits { max_comparisons: each(1, 255, 256, 1000) })
+  check_limits(:whole, lookup, Limits { max_comparisons: each(1, 255, 256, 1000) })
 }
 
 test "a longest match that was counted by hand gets that measure in every target" {
   // A length and two bytes. Then a length, a case, and three ranges if it's not taken. In the case,
   // there's a length and the ranges again.
-  lookup = lookup_of(named(["in", "int"]), false)
-  for syntax in syntaxes {
-    source = keywords.generate_longest(lookup, syntax, word_bytes: "0123_ijklmnopqrst")
+  lookup = lookup_of(named(["in", "int"]))
+  for target in Target.all {
+    source = keywords.generate_longest(lookup, target.syntax, word_bytes: "0123_ijklmnopqrst")
     expect measure(source) == [Measure { nesting: 2, comparisons: 12 }]
   }
 }
@@ -120,13 +107,14 @@ test "every function in a longest match's text is within the limits" (
   max_comparisons: SmallLimit,
 ) {
   lookup = lookup_of(vocabulary(words_of(families), ignore_case), ignore_case)
-  check_longest(lookup, spell(word_bytes), Limits { max_nesting, max_comparisons })
-  check_longest(lookup, spell(word_bytes), Limits { ..loosest, max_nesting })
-  check_longest(lookup, spell(word_bytes), Limits { ..loosest, max_comparisons })
+  kind = Kind.longest(spell(word_bytes))
+  check_limits(kind, lookup, Limits { max_nesting, max_comparisons })
+  check_limits(kind, lookup, Limits { ..loosest, max_nesting })
+  check_limits(kind, lookup, Limits { ..loosest, max_comparisons })
 }
 
 test "word bytes with as many ranges as there can be are within the limits" {
   odd_bytes = List.filled_by(128, half => u8(2 * half + 1))
   limits = Limits { max_comparisons: each(1, 127, 128, 1000) }
-  check_longest(lookup_of(named(["a", "aa"]), false), odd_bytes, limits)
+  check_limits(:longest(odd_bytes), lookup_of(named(["a", "aa"])), limits)
 }

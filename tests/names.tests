@@ -1,15 +1,22 @@
 // A name that the generated code declares would hide the caller's, so the two may have none in
 // common. This finds the names by reading the text, and so knows nothing of how they're chosen.
 import keywords { Keyword, Limits, Lookup, Syntax }
-import ../targets
+import ../test/shared/fixtures { Kind, Target }
 
 // Each target's words that belong to its language, and that the generated code doesn't declare.
-// A longest match has a few more.
-table Target | own_words: Str                          | more_words: Str {
-  c          | "case char const h if include return size_t static stddef switch unsigned void" | ""
-  go         | "case func if len return string switch" | "int"
-  rust       | "_ allow fn if len match pub return u8 unreachable_patterns unused_variables" | "usize wrapping_sub"
-  python     | python_words                            | "False True bool int tuple"
+table own_words(target: Target) -> Str {
+  :c      => "case char const h if include return size_t static stddef switch unsigned void"
+  :go     => "case func if len return string switch"
+  :rust   => "_ allow fn if len match pub return u8 unreachable_patterns unused_variables"
+  :python => python_words
+}
+
+// A longest match has these too.
+table more_words(target: Target) -> Str {
+  :c      => ""
+  :go     => "int"
+  :rust   => "usize wrapping_sub"
+  :python => "False True bool int tuple"
 }
 
 const python_words = """
@@ -18,37 +25,23 @@ const python_words = """
   ndim tobytes B TypeError a and b byte dimension items needs surrogatepass utf view
   """
 
-// Bytes are written as numbers, so that a letter in quotes isn't taken for a name.
-fn Target.syntax(self) -> Syntax {
-  syntax = match self {
-    :c => targets.c
-    :go => targets.go
-    :rust => targets.rust
-    :python => targets.python
-  }
-
-  Syntax { ..syntax, character: none }
-}
-
 const between_names =
   ascii_set_where(byte => not (byte.is_letter() or byte.is_digit() or byte == '_'))
 
 // Every name in the generated code but the lookup's, the language's, and the caller's, which are
 // between $s.
-fn Target.declared_names(self, lookup: Lookup, is_longest: Bool) -> List<Text> {
-  limits = Limits { max_comparisons: 2 }
-  (source, own_words) = if is_longest {
-    (keywords.generate_longest(lookup, @syntax(), limits, "b"), "{@own_words} {@more_words}")
-  } else {
-    (keywords.generate(lookup, @syntax(), limits), "{@own_words}")
-  }
+fn declared_names(target: Target, kind: Kind, lookup: Lookup) -> List<Text> {
+  // Bytes are written as numbers, so that a letter in quotes isn't taken for a name.
+  syntax = Syntax { ..target.syntax, character: none }
+  source = kind.generate(lookup, syntax, Limits { max_comparisons: 2 })
+  known = "{own_words(target)} {if kind is :whole { "" } else { more_words(target) }}"
 
   var names = List<Text>()
   for index, part in source.split('$').list() {
     if index % 2 == 1 { continue }
     for word in part.split_in(between_names) {
       is_name = word.get(0) is some(first) and not first.is_digit()
-      if is_name and word != "find" and not own_words.words().has(word) { names.push_unique(word) }
+      if is_name and word != "find" and not known.words().has(word) { names.push_unique(word) }
     }
   }
 
@@ -61,7 +54,7 @@ type Place = first_result | last_result | default | result_type
 data Use { place: Place, name: u8 }
 
 test "the generated code declares no name that the caller's code uses" (uses: [Use; 4]) {
-  is_longest = each(false, true)
+  kind = each(Kind.whole, Kind.longest(['b']))
   for target in Target.all {
     // These words need every template.
     var lookup = Lookup {
@@ -72,7 +65,7 @@ test "the generated code declares no name that the caller's code uses" (uses: [U
       ignore_case: true,
     }
 
-    var declared = target.declared_names(lookup, is_longest)
+    var declared = declared_names(target, kind, lookup)
     var used = List<Text>()
     for use in uses {
       name = declared[Int(use.name) % declared.size]
@@ -84,7 +77,7 @@ test "the generated code declares no name that the caller's code uses" (uses: [U
         :result_type => lookup.result_type.add("$+{name}$")
       }
 
-      declared = target.declared_names(lookup, is_longest)
+      declared = declared_names(target, kind, lookup)
       expect declared.filter(each => used.has(each)) == []
     }
   }

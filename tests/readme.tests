@@ -1,17 +1,14 @@
 // Holds the package to the figures, the example and the table that README.md gives.
 import keywords { BadTemplate, Keyword, Limits, Lookup, Syntax, TemplateProblem }
 import ../targets
+import ../test/shared/fixtures { Kind, lookup_of, numbered }
 
 const readme: Str = embed "../README.md"
 
-fn lookup_of(words: [Text]) -> Lookup {
-  listed = words.map(word => Keyword(word, "1"))
-  Lookup { name: "find", result_type: "int", keywords: listed, default: "0" }
-}
-
 // Whether these words get a helper when the caller gives no limits.
 fn is_divided(words: [Text]) -> Bool {
-  keywords.generate(lookup_of(words), targets.c).contains("find_kw_part1")
+  keywords.generate(lookup_of(words.map(word => Keyword(word, "1"))), targets.c)
+    .contains("find_kw_part1")
 }
 
 test "the default limits are the README's" {
@@ -58,7 +55,7 @@ test "a variable can begin with a $ in the way that the README shows" {
   expect readme.contains("`{variable}` gives `{written}`")
 
   syntax = Syntax { ..targets.c, length: "strlen({variable})" }
-  expect keywords.generate(lookup_of(["a"]), syntax).contains("strlen({written})")
+  expect keywords.generate(lookup_of(numbered(["a"])), syntax).contains("strlen({written})")
 }
 
 test "a word's final blank is escaped in the way that the README shows" {
@@ -66,7 +63,7 @@ test "a word's final blank is escaped in the way that the README shows" {
   expect readme.contains(`// is\x20`)
 
   syntax = Syntax { ..targets.go, comment_breakers: [" \n", "\t\n"] }
-  expect keywords.generate(Lookup { ..lookup_of(["is "]), comments: true }, syntax)
+  expect keywords.generate(lookup_of(numbered(["is "]), comments: true), syntax)
     .contains(`// is\x20`)
 }
 
@@ -110,15 +107,9 @@ fn syntax_with(field: Str, names: [Str]) -> Syntax {
 }
 
 // The list is empty, since a template is checked even if it isn't needed.
-fn refusal_of(syntax: Syntax, is_longest: Bool, comments: Bool) -> BadTemplate? {
-  lookup = Lookup { ..lookup_of([]), comments }
-  _ = (if is_longest {
-    keywords.generate_longest(lookup, syntax)
-  } else {
-    keywords.generate(lookup, syntax)
-  }) catch BadTemplate(bad) {
-    return bad
-  }
+fn refusal_of(syntax: Syntax, kind: Kind, comments: Bool) -> BadTemplate? {
+  lookup = lookup_of([], comments: comments)
+  _ = kind.generate(lookup, syntax) catch BadTemplate(bad) { return bad }
 
   none
 }
@@ -129,10 +120,10 @@ fn problem_with(field: Str, names: [Str]) -> TemplateProblem? {
   (_, some(for_longest)) =
     readme.cut_text("A longest match needs these too") else panic("it has two tables")
   syntax = syntax_with(field, names)
-  refusal = refusal_of(syntax, true, true)
-  whole_refusal = refusal_of(syntax, false, true)
+  refusal = refusal_of(syntax, :longest([]), true)
+  whole_refusal = refusal_of(syntax, :whole, true)
   expect whole_refusal == if for_longest.contains("| `{field}`") { none } else { refusal }
-  expect (refusal_of(syntax, true, false), refusal_of(syntax, false, false))
+  expect (refusal_of(syntax, :longest([]), false), refusal_of(syntax, :whole, false))
     == if field == "comment" { (none, none) } else { (refusal, whole_refusal) }
 
   bad = try refusal

@@ -1,11 +1,12 @@
 // Runs the text that a caller gets, in a made-up language that takes a few lines to interpret. That
 // way it can be tried on drawn lists, and watched as it reads its input.
-import keywords { Keyword, Limits, Lookup, Syntax }
+import keywords { Keyword, Limits, Syntax }
 import ../core/samples {
   CrowdedWord, Families, SmallLimit, Word, answer_of, near_misses, near_starts, plain_longest,
   plain_lookup, spell, vocabulary, words_of,
 }
 import ../targets
+import ../test/shared/fixtures { Target, lookup_of }
 
 // A condition is like `@2:97,65`, which is true unless the byte at 2 is one of those. Its "or"
 // works out every condition, as some languages' does.
@@ -103,10 +104,6 @@ fn Call.note_read(edit self, subject: Str) -> Int {
 
 fn is_among(value: Int, values: Str) -> Bool { values.split(',').has("{value}") }
 
-fn lookup_of(take listed: List<Keyword>, ignore_case: Bool) -> Lookup {
-  Lookup { name: "find", result_type: "int", keywords: listed, default: "other", ignore_case }
-}
-
 // No switch on this position can have more cases than this.
 fn different_bytes(listed: [Keyword], position: Size) -> Int {
   Set.of(listed.filter_map(keyword => keyword.word.get(position))).size
@@ -121,7 +118,7 @@ test "the text agrees with a search of the list, and reads a byte again only in 
 ) {
   listed = vocabulary(words + crowded.map(word => word.symbols()), ignore_case)
   limits = Limits { max_nesting, max_comparisons }
-  source = keywords.generate(lookup_of(listed, ignore_case), toy, limits)
+  source = keywords.generate(lookup_of(listed, ignore_case, default: "other"), toy, limits)
   lines = source.lines()
   for input in near_misses(listed) {
     var call = Call(lines, input)
@@ -133,7 +130,7 @@ test "the text agrees with a search of the list, and reads a byte again only in 
   }
 }
 
-test "so does a longest match's, which reads at most one byte beyond the longest word" (
+test "a longest match's text agrees with a search, and reads at most one byte beyond the longest word" (
   families: Families,
   word_bytes: Word,
   ignore_case: Bool,
@@ -142,7 +139,12 @@ test "so does a longest match's, which reads at most one byte beyond the longest
 ) {
   listed = vocabulary(words_of(families), ignore_case)
   limits = Limits { max_nesting, max_comparisons }
-  source = keywords.generate_longest(lookup_of(listed, ignore_case), toy, limits, spell(word_bytes))
+  source = keywords.generate_longest(
+    lookup_of(listed, ignore_case, default: "other"),
+    toy,
+    limits,
+    spell(word_bytes),
+  )
   lines = source.lines()
   for input in near_starts(listed) {
     longer = input + "aZ".bytes
@@ -166,7 +168,7 @@ fn expected_longest(listed: [Keyword], input: [u8], ignore_case: Bool, word_byte
 }
 
 test "a switch on every byte reads it once, until it's divided" {
-  lookup = lookup_of(List.filled_by(256, byte => Keyword([u8(byte)], "{byte}")), false)
+  lookup = lookup_of(List.filled_by(256, byte => Keyword([u8(byte)], "{byte}")), default: "other")
   (max_comparisons, looks) = each((1000, 1), (256, 1), (255, 2), (1, 256))
   source = keywords.generate(lookup, toy, Limits { max_comparisons })
   lines = source.lines()
@@ -182,12 +184,13 @@ test "each target reads its input in as many places as the made-up language does
 ) {
   lookup = lookup_of(vocabulary(words, ignore_case), ignore_case)
   reads = keywords.generate(lookup, toy, Limits { max_comparisons }).count("@")
-  for syntax in [targets.c, targets.go, targets.rust, targets.python] {
-    expect keywords.generate(lookup, syntax, Limits { max_comparisons }).count("kw[") == reads
+  for target in Target.all {
+    expect keywords.generate(lookup, target.syntax, Limits { max_comparisons }).count("kw[")
+      == reads
   }
 }
 
-test "so does each target's longest match" (
+test "each target's longest match reads its input in as many places as the made-up language's" (
   families: Families,
   word_bytes: Word,
   ignore_case: Bool,
@@ -196,10 +199,14 @@ test "so does each target's longest match" (
   lookup = lookup_of(vocabulary(words_of(families), ignore_case), ignore_case)
   reads =
     keywords.generate_longest(lookup, toy, Limits { max_comparisons }, spell(word_bytes)).count("@")
-  for syntax in [targets.c, targets.go, targets.rust, targets.python] {
+  for target in Target.all {
     // Python first cuts out the part of the text that's within reach.
-    source =
-      keywords.generate_longest(lookup, syntax, Limits { max_comparisons }, spell(word_bytes))
+    source = keywords.generate_longest(
+      lookup,
+      target.syntax,
+      Limits { max_comparisons },
+      spell(word_bytes),
+    )
     expect source.count("kw[") - source.count("kw[kw_start:") == reads
   }
 }
@@ -209,7 +216,7 @@ test "only Python's own function tests for a str and encodes it" (
   words: List<Word>,
   max_comparisons: SmallLimit,
 ) {
-  lookup = lookup_of(vocabulary(words, false), false)
+  lookup = lookup_of(vocabulary(words, false))
   source = keywords.generate(lookup, targets.python, Limits { max_comparisons })
   (_, some(entry)) = source.cut_text("def find(") else panic("every lookup has its function")
   for step in ["__instancecheck__(", ".encode("] {
