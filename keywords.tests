@@ -1,28 +1,6 @@
 import ./core/samples { named }
-import ./test/shared/fixtures { Target, lookup_of }
-
-// A made-up language with no switch, whose positions count from 1.
-const basic = Syntax {
-  file: "module $\{name}\n  $\{functions}\nend\n",
-  function: "function $\{name}(s): $\{type}\n  $\{body}\nend",
-  helper: "local function $\{name}$\{number}(s): $\{type}\n  $\{body}\nend",
-  call: `${name}${number}(s)`,
-  answer: `return ${value}`,
-  length: "#s",
-  byte: `s[${position}+1]`,
-  character: `'${character}'`,
-  switch: `${cases}`,
-  case: "if $\{subject} = $\{value}\n  $\{body}",
-  letter_case: "if $\{subject} in $\{lower}$\{upper}\n  $\{body}",
-  guard: `if ${condition} then ${body}`,
-  differs: `${subject} <> ${value}`,
-  letter_differs: `${subject} not in ${lower}${upper}`,
-  either: " or ",
-}
-
-fn token_lookup(take listed: List<Keyword>, ignore_case: Bool = false) -> Lookup {
-  Lookup { ..lookup_of(listed, ignore_case, default: "other"), result_type: "Token" }
-}
+import ./test/shared/fixtures { Target }
+import ./tests/basic_syntax { basic, basic_longest, token_lookup }
 
 test "a lookup is written in the caller's syntax" {
   lookup = token_lookup(
@@ -133,16 +111,6 @@ test "a syntax that never looks at the subject, or at a letter, is refused" {
   expect generate(Lookup { ..lookup, ignore_case: true }, folding).contains("upper(s[0+1]) <> 'A'")
 }
 
-const basic_longest = Syntax {
-  ..basic,
-  longest_function: "function $\{name}(s): $\{type}, size\n  $\{body}\nend",
-  longest_helper: "local function $\{name}$\{number}(s): $\{type}, size\n  $\{body}\nend",
-  longest_call: `both ${name}${number}(s)`,
-  longest_answer: `return ${value} and ${length}`,
-  shorter: `${subject} < ${value}`,
-  between: `${subject} in ${low}..${high}`,
-}
-
 test "a longest match is written in the caller's syntax" {
   lookup = token_lookup([Keyword("...", "DOTS"), Keyword(".", "DOT")])
   expect generate_longest(lookup, basic_longest, Limits { max_comparisons: 4 }) == """
@@ -191,72 +159,4 @@ test "a longest match is refused for a conflict, which a word's start isn't" {
   clashing = token_lookup(listed + [Keyword("ORDER", "4")], ignore_case: true)
   expect generate_longest(clashing, basic_longest) fails Conflict { first: 0, second: 3 }
   _ = generate_longest(Lookup { ..clashing, ignore_case: false }, basic_longest)
-}
-
-const methods = token_lookup([Keyword("GET", "1"), Keyword("PUT", "2"), Keyword("POST", "3")])
-
-test "the template for a comment is needed only for comments" {
-  expect generate(methods, basic) == """
-    module find
-      function find(s): Token
-        if #s = 3
-          if s[2+1] <> 'T' then return other
-          if s[0+1] = 'G'
-            if s[1+1] <> 'E' then return other
-            return 1
-          if s[0+1] = 'P'
-            if s[1+1] <> 'U' then return other
-            return 2
-          return other
-        if #s = 4
-          if s[0+1] <> 'P' or s[1+1] <> 'O' or s[2+1] <> 'S' or s[3+1] <> 'T' then return other
-          return 3
-        return other
-      end
-    end
-
-    """
-  expect generate(methods, Syntax { ..basic, comment: `${` }) == generate(methods, basic)
-
-  commented = Lookup { ..methods, comments: true }
-  refusal = BadTemplate { field: "comment", problem: :lacks("word") }
-  expect generate(commented, basic) fails BadTemplate { field: "comment", problem: :lacks("word") }
-  expect generate_longest(commented, basic_longest) fails BadTemplate { field: "comment", .. }
-  expect "{refusal}" == `the template for comment has to use ${word}`
-  expect generate(commented, Syntax { ..basic, comment: `-- ${word}` })
-    .contains("return 1 -- GET\n")
-}
-
-fn with_comments(word: Str, syntax: Syntax) -> Text {
-  generate_longest(Lookup { ..token_lookup([Keyword(word, "X")]), comments: true }, syntax)
-}
-
-const dashed = Syntax { ..basic_longest, comment: `-- ${word}` }
-
-test "a comment goes at the end of each line that has the result, even the last line" {
-  twice = Syntax {
-    ..dashed,
-    file: `${functions}`,
-    longest_function: `${body}`,
-    longest_answer: "log $\{value}\nsize $\{length}\nreturn $\{value}, $\{value};",
-  }
-
-  expect with_comments("a", twice).ends_with("\nlog X -- a\nsize 1\nreturn X, X; -- a")
-}
-
-test "a comment that has a closing mark can't be closed or opened again by a word" {
-  (word, comment) = each(
-    ("*", "/* * */"),
-    ("a*/b", `/* a*\x2fb */`),
-    ("/*", `/* /\x2a */`),
-    (`\`, `/* \ */`),
-    ("", "/*  */"),
-  )
-  expect with_comments(word, Syntax { ..dashed, comment: `/* ${word} */` }).contains(" {comment}\n")
-}
-
-test "a syntax can say what breaks its comments, and otherwise gets C's rule" {
-  expect with_comments(`--\u\`, dashed).contains(`-- --\u\x5c` + "\n")
-  java = Syntax { ..dashed, comment: each(`// ${word}`, `/* ${word} */`), comment_breakers: [`\u`] }
-  expect with_comments(`\u\`, java).contains(` \\x75\`)
 }

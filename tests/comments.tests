@@ -1,7 +1,10 @@
-// Reads the comments in the text that a caller gets, in each target.
-import keywords { Keyword, Limits, Lookup }
+// Reads the comments in the text that a caller gets: first from each target, then from a syntax of
+// their own, and then from a target with breakers of their own.
+import keywords { BadTemplate, Keyword, Limits, Lookup, Syntax }
 import ../core/samples { Families, SmallLimit, Word, spell, words_of }
-import ../test/shared/fixtures { Target, default_and_tightest, lookup_of, tightest }
+import ../targets
+import ../test/shared/fixtures { Target, both_kinds, default_and_tightest, lookup_of, tightest }
+import ./basic_syntax { basic, basic_longest, token_lookup }
 
 fn commented_lookup(listed: [(Str, Str)], ignore_case: Bool = false) -> Lookup {
   lookup_of(listed.map(((word, result)) => Keyword(word, result)), ignore_case, comments: true)
@@ -139,4 +142,212 @@ test "every result has its own word's comment, and nothing else in the text chan
       keywords.generate_longest(plain, syntax, limits, spell(word_bytes)),
     )
   }
+}
+
+const methods = token_lookup([Keyword("GET", "1"), Keyword("PUT", "2"), Keyword("POST", "3")])
+
+test "the template for a comment is needed only for comments" {
+  expect keywords.generate(methods, basic) == """
+    module find
+      function find(s): Token
+        if #s = 3
+          if s[2+1] <> 'T' then return other
+          if s[0+1] = 'G'
+            if s[1+1] <> 'E' then return other
+            return 1
+          if s[0+1] = 'P'
+            if s[1+1] <> 'U' then return other
+            return 2
+          return other
+        if #s = 4
+          if s[0+1] <> 'P' or s[1+1] <> 'O' or s[2+1] <> 'S' or s[3+1] <> 'T' then return other
+          return 3
+        return other
+      end
+    end
+
+    """
+  expect keywords.generate(methods, Syntax { ..basic, comment: `${` })
+    == keywords.generate(methods, basic)
+
+  commented = Lookup { ..methods, comments: true }
+  refusal = BadTemplate { field: "comment", problem: :lacks("word") }
+  expect keywords.generate(commented, basic) fails BadTemplate {
+    field: "comment",
+    problem: :lacks("word"),
+  }
+
+  expect keywords.generate_longest(commented, basic_longest) fails BadTemplate {
+    field: "comment",
+    ..,
+  }
+
+  expect "{refusal}" == `the template for comment has to use ${word}`
+  expect keywords.generate(commented, Syntax { ..basic, comment: `-- ${word}` })
+    .contains("return 1 -- GET\n")
+}
+
+fn with_comments(word: Str, syntax: Syntax) -> Text {
+  keywords.generate_longest(Lookup { ..token_lookup([Keyword(word, "X")]), comments: true }, syntax)
+}
+
+const dashed = Syntax { ..basic_longest, comment: `-- ${word}` }
+
+test "a comment goes at the end of each line that has the result, even the last line" {
+  twice = Syntax {
+    ..dashed,
+    file: `${functions}`,
+    longest_function: `${body}`,
+    longest_answer: "log $\{value}\nsize $\{length}\nreturn $\{value}, $\{value};",
+  }
+
+  expect with_comments("a", twice).ends_with("\nlog X -- a\nsize 1\nreturn X, X; -- a")
+}
+
+test "a comment that has a closing mark can't be closed or opened again by a word" {
+  (word, comment) = each(
+    ("*", "/* * */"),
+    ("a*/b", `/* a*\x2fb */`),
+    ("/*", `/* /\x2a */`),
+    (`\`, `/* \ */`),
+    ("", "/*  */"),
+  )
+  expect with_comments(word, Syntax { ..dashed, comment: `/* ${word} */` }).contains(" {comment}\n")
+}
+
+test "a syntax can say what breaks its comments, and otherwise gets C's rule" {
+  expect with_comments(`--\u\`, dashed).contains(`-- --\u\x5c` + "\n")
+  java = Syntax { ..dashed, comment: each(`// ${word}`, `/* ${word} */`), comment_breakers: [`\u`] }
+  expect with_comments(`\u\`, java).contains(` \\x75\`)
+}
+
+// What follows the mark in each word's comment. It has to be the same everywhere, in both kinds of
+// lookup, whole or divided.
+fn comments_for(syntax: Syntax, words: [Text]) -> List<Text> {
+  lookup = lookup_of(words.map(word => Keyword(word, result_of(word, words))), comments: true)
+  source = default_and_tightest
+    .flat_map(limits => both_kinds.map(kind => kind.generate(lookup, syntax, limits)))
+    .join("")
+
+  lines = source.lines().filter(line => line.contains("RESULT_"))
+  mark = syntax.comment.cut(' ').0
+  words.map(word => {
+    result = result_of(word, words)
+    places = lines.filter(line => line.contains(result))
+    comments = places.map(line => line.cut_text(" {mark}").1 else panic("a result has a comment"))
+    expect places.size >= 4 and comments.all(comment => comment == comments[0])
+    "{comments[0].trim_prefix(" ")}"
+  })
+}
+
+fn result_of(word: Str, words: [Text]) -> Text {
+  "RESULT_{words.find_where(each => each == word) else panic("it's listed")}_"
+}
+
+fn with_breakers(target: Syntax, breakers: [Text]) -> Syntax {
+  Syntax { ..target, comment_breakers: breakers }
+}
+
+test "a caller's breakers add to C's" {
+  words: List<Text> = [`\`, "]", "TODO"]
+  expect comments_for(with_breakers(targets.c, ["TODO"]), words) == [`\x5c`, "]", `TOD\x4f`]
+  expect comments_for(with_breakers(targets.c, []), words) == [`\x5c`, "]", "TODO"]
+}
+
+test "only Go escapes +build, whatever breakers the caller adds" {
+  words: List<Text> = ["+build", "+build linux", "go:build", "a+build+builds"]
+  for syntax in [targets.go, with_breakers(targets.go, ["TODO"])] {
+    expect comments_for(syntax, words)
+      == [`+buil\x64`, `+buil\x64 linux`, "go:build", `a+buil\x64+buil\x64s`]
+  }
+
+  for target in [targets.c, targets.rust, targets.python] {
+    expect comments_for(target, words) == words
+  }
+}
+
+test "a line feed as a breaker escapes nothing more" {
+  expect comments_for(with_breakers(targets.go, ["\n"]), ["GET", "<", "a\nb"])
+    == ["GET", "<", `a\x0ab`]
+}
+
+test "a final blank is escaped only if there's a breaker for it, or C would join the lines" {
+  words: List<Text> = ["is", "is ", "is\t", "is not"]
+  expect comments_for(with_breakers(targets.go, [" \n", "\t\n"]), words)
+    == ["is", `is\x20`, `is\x09`, "is not"]
+  expect comments_for(targets.go, words) == words
+  expect comments_for(targets.c, [`\ `]) == [`\\x20`]
+}
+
+// Words and breakers are drawn from these, so that they often meet. None has an x, so every escape
+// begins with just `\x`.
+table Part  | text: Str {
+  backslash | `\`
+  trigraph  | "??/"
+  letter    | "a"
+  semicolon | ";"
+  space     | " "
+  tab       | "\t"
+  line_feed | "\n"
+}
+
+type Parts = List<Part> where it.size <= 3
+type Few = List<Parts> where it.size <= 8
+
+fn texts_of(drawn: [Parts]) -> List<Text> {
+  drawn.map(parts => parts.map(part => part.text).join(""))
+}
+
+// The positions in a word of the bytes that are escaped in its comment.
+fn escaped_in(comment: Str) -> Set<Int> {
+  var positions = Set<Int>(), rest = comment, position = 0
+  while not rest.is_empty() {
+    if rest.starts_with(`\x`) { positions.add(position) }
+    rest = rest[if rest.starts_with(`\x`) { 4 } else { 1 }..]
+    position += 1
+  }
+
+  positions
+}
+
+// The positions in a word of each breaker's last byte, by README.md's rules.
+fn ends_of(breakers: [Text], word: Str) -> Set<Int> {
+  var positions = Set<Int>()
+  for breaker in breakers {
+    text = breaker.trim_suffix("\n")
+    for start in 0..word.size {
+      end = start + text.size
+      is_in_place = text == breaker or end == word.size
+      if text != "" and word[start..].starts_with(text) and is_in_place { positions.add(end - 1) }
+    }
+
+    // C's two count with blanks after them too.
+    if breaker is "\\\n" | "??/\n" and word.trim_end().ends_with(text) {
+      positions.add(word.size - 1)
+    }
+  }
+
+  positions
+}
+
+fn check_breakers(words: [Text], breakers: [Text]) {
+  for target in Target.all {
+    alone = comments_for(target.syntax, words)
+    for index, comment in comments_for(with_breakers(target.syntax, breakers), words) {
+      expect escaped_in(comment) == escaped_in(alone[index]).union(ends_of(breakers, words[index]))
+    }
+  }
+}
+
+test "breakers escape their own last bytes, and otherwise just what the target does" (
+  words: Few,
+  breakers: Few,
+) {
+  check_breakers(texts_of(words), texts_of(breakers))
+}
+
+test "each short breaker escapes just its own last byte, in each short word" {
+  parts = Part.all.map(part => "{part.text}") + [""]
+  texts = parts.flat_map(first => parts.map(second => first + second))
+  check_breakers(texts, [texts[each(0..texts.size)] + each("", "\n")])
 }
