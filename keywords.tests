@@ -1,5 +1,6 @@
 import ./core/samples { named }
-import ./test/shared/fixtures { Target }
+import ./targets
+import ./test/shared/fixtures { Target, both_kinds, default_and_tightest, lookup_of, numbered }
 import ./tests/basic_syntax { basic, basic_longest, token_lookup }
 
 test "a lookup is written in the caller's syntax" {
@@ -159,4 +160,26 @@ test "a longest match is refused for a conflict, which a word's start isn't" {
   clashing = token_lookup(listed + [Keyword("ORDER", "4")], ignore_case: true)
   expect generate_longest(clashing, basic_longest) fails Conflict { first: 0, second: 3 }
   _ = generate_longest(Lookup { ..clashing, ignore_case: false }, basic_longest)
+}
+
+test "of several conflicts, each kind of lookup points to its own" {
+  lookup = lookup_of(numbered(["ab", "c", "c", "ab"]))
+  for limits in default_and_tightest {
+    expect generate(lookup, targets.c, limits) fails Conflict { first: 0, second: 3 }
+    expect generate_longest(lookup, targets.c, limits) fails Conflict { first: 1, second: 2 }
+  }
+}
+
+test "a bad template is refused before a conflict, and the one for a comment after the others" {
+  (kind, limits) = (each(both_kinds), each(default_and_tightest))
+  plain = lookup_of(numbered(["a", "a"]))
+  commented = Lookup { ..plain, comments: true }
+  bad_byte = Syntax { ..targets.c, byte: "s[0]" }
+  bad_comment = Syntax { ..targets.c, comment: "//" }
+  both_bad = Syntax { ..bad_byte, comment: "//" }
+
+  expect kind.generate(plain, bad_byte, limits) fails BadTemplate { field: "byte", .. }
+  expect kind.generate(commented, bad_comment, limits) fails BadTemplate { field: "comment", .. }
+  expect kind.generate(plain, bad_comment, limits) fails Conflict { first: 0, second: 1 }
+  expect kind.generate(commented, both_bad, limits) fails BadTemplate { field: "byte", .. }
 }

@@ -3,7 +3,9 @@
 import keywords { BadTemplate, Keyword, Limits, Lookup, Syntax }
 import ../core/samples { Families, SmallLimit, Word, spell, words_of }
 import ../targets
-import ../test/shared/fixtures { Target, both_kinds, default_and_tightest, lookup_of, tightest }
+import ../test/shared/fixtures {
+  Kind, Target, both_kinds, default_and_tightest, lookup_of, tightest,
+}
 import ./basic_syntax { basic, basic_longest, token_lookup }
 
 fn commented_lookup(listed: [(Str, Str)], ignore_case: Bool = false) -> Lookup {
@@ -80,6 +82,18 @@ test "a result that has several lines gets its comment on the last" {
     for line in source.lines() {
       if line.contains("one") { expect line.ends_with("f(\"one") }
       if line.contains("two") { expect line.ends_with(" {target.comment_mark} a") }
+    }
+  }
+}
+
+test "a result that ends in a line break gets its comment on the next line" {
+  (kind, rest) = each((Kind.whole, "; // a"), (Kind.longest([]), "; } // a"))
+  source = kind.generate(commented_lookup([("a", "101\n")]), targets.c, each(default_and_tightest))
+  lines = source.lines()
+  expect source.count("101") >= 1
+  for index, line in lines {
+    if line.contains("101") {
+      expect line.ends_with("101") and lines[index + 1].trim_start() == rest
     }
   }
 }
@@ -223,8 +237,9 @@ test "a syntax can say what breaks its comments, and otherwise gets C's rule" {
 
 // What follows the mark in each word's comment. It has to be the same everywhere, in both kinds of
 // lookup, whole or divided.
-fn comments_for(syntax: Syntax, words: [Text]) -> List<Text> {
-  lookup = lookup_of(words.map(word => Keyword(word, result_of(word, words))), comments: true)
+fn comments_for(syntax: Syntax, words: [Text], ignore_case: Bool = false) -> List<Text> {
+  listed = words.map(word => Keyword(word, result_of(word, words)))
+  lookup = lookup_of(listed, ignore_case, comments: true)
   source = default_and_tightest
     .flat_map(limits => both_kinds.map(kind => kind.generate(lookup, syntax, limits)))
     .join("")
@@ -277,6 +292,34 @@ test "a final blank is escaped only if there's a breaker for it, or C would join
     == ["is", `is\x20`, `is\x09`, "is not"]
   expect comments_for(targets.go, words) == words
   expect comments_for(targets.c, [`\ `]) == [`\\x20`]
+}
+
+test "only C's two breakers look past final blanks, even when they're given to Go" {
+  syntax = with_breakers(targets.go, [";\n", "\\\n"])
+  expect comments_for(syntax, ["a;", "a;b", "a; ", `\ `]) == [`a\x3b`, "a;b", "a; ", `\\x20`]
+}
+
+test "a comment with a closing mark keeps every breaker but those for the end of the line" {
+  syntax = Syntax { ..targets.go, comment: `/* ${word} */`, comment_breakers: [";\n", "TODO"] }
+  expect comments_for(syntax, ["a;", "TODO", "+build", "*/"])
+    == ["a; */", `TOD\x4f */`, `+buil\x64 */`, `*\x2f */`]
+}
+
+test "a breaker is looked for in the word as it's shown, and may end in a character of any size" {
+  syntax = with_breakers(targets.go, ["TODO", "≤"])
+  expect comments_for(syntax, ["TODO", "+BUILD", "a≤b"], ignore_case: true)
+    == ["todo", `+buil\x64`, `a\xe2\x89\xa4b`]
+}
+
+test "a syntax that starts from C keeps C's breakers unless it replaces both lists" {
+  cleared = Syntax { ..targets.c, target_breakers: [] }
+  expect comments_for(cleared, [`\`, "??/"]) == [`\x5c`, `??\x2f`]
+  expect comments_for(with_breakers(cleared, []), [`\`, "??/"]) == [`\`, "??/"]
+}
+
+test "a comment's marks are breakers as they're written, with no placeholder filled in" {
+  syntax = Syntax { ..targets.go, comment: `/* ${word} ${fresh}/` }
+  expect comments_for(syntax, [`${fresh}/`, "kw/"]) == [`${fresh}\x2f kw/`, "kw/ kw/"]
 }
 
 // Words and breakers are drawn from these, so that they often meet. None has an x, so every escape

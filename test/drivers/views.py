@@ -8,11 +8,11 @@ import tracemalloc
 from lookups import longest, whole
 
 
-def is_refused(find, *arguments):
+def is_refused(find, *arguments, saying=""):
     try:
         find(*arguments)
-    except TypeError:
-        return True
+    except TypeError as error:
+        return saying in str(error)
     return False
 
 
@@ -24,13 +24,16 @@ for text, result, length in [
     (memoryview(ctypes.create_string_buffer(b"GET", 3)), 1, 3),
     (memoryview(array.array("b", "é".encode())), 2, 2),
     (mapped, 1, 3),
+    ([71, 69, 84], 1, 3),
+    (array.array("H", [71, 69, 84]), 1, 3),
 ]:
     assert (whole(text), longest(text)) == (result, (result, length)), bytes(text)
 
 assert longest(memoryview(b"a GET b").cast("c"), 2) == (1, 3)
 
 for view in [memoryview(array.array("H", [71, 69, 84])), memoryview(b"GET").cast("B", (1, 3))]:
-    assert is_refused(whole, view) and is_refused(longest, view), view.format
+    for find in [whole, longest]:
+        assert is_refused(find, view, saying="a view needs 1 dimension and 1-byte items"), view.format
 
 
 def views_of(data):
