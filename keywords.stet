@@ -161,8 +161,8 @@ fn plan(keywords: [Keyword], ignore_case: Bool, limits: Limits) -> Program fails
   // Someone who steps through the code is never shown a word that isn't their input.
   claim if succeeds {
     every input: List<u8> {
-      if program_outcome(result, input) is :answer(found) {
-        same_word(found.word, input, ignore_case)
+      if program_outcome(result, input) is :answer(answer) {
+        same_word(answer.word.value, input, ignore_case)
       }
     }
   }
@@ -245,8 +245,8 @@ fn plan_longest(keywords: [Keyword], ignore_case: Bool, word_bytes: [u8], limits
   // Someone who steps through the code is never shown a word that isn't the one just matched.
   claim if succeeds {
     every input: List<u8> {
-      if program_outcome(result, input) is :matched(found) {
-        same_word(found.word.value, input.first_items(found.length), ignore_case)
+      if program_outcome(result, input) is :answer(answer) {
+        same_word(answer.word.value, input.first_items(answer.length), ignore_case)
       }
     }
   }
@@ -264,9 +264,10 @@ fn plan_longest(keywords: [Keyword], ignore_case: Bool, word_bytes: [u8], limits
   // word.
   claim if succeeds {
     every input: List<u8> {
-      if program_outcome(result, input) is :matched(word) {
-        word.length <= input.size
-          and any keyword in keywords { same_word(keyword.word, input[..word.length], ignore_case) }
+      if program_outcome(result, input) is :answer(answer) {
+        answer.length <= input.size and any keyword in keywords {
+          same_word(keyword.word, input[..answer.length], ignore_case)
+        }
       }
     }
   }

@@ -9,7 +9,7 @@ import ./meaning {
   Run, are_distinct, calls_only_first, can_read, comparison_count, is_well_formed, nests_within,
   outcome, passes, program_outcome, run_on, selects, subject_of,
 }
-import ./steps { Case, Match, Program, Step, Subject, Test }
+import ./steps { Answer, Case, Program, Step, Subject, Test }
 
 pub type Limit = Int where it >= 1
 
@@ -89,7 +89,7 @@ fn Divider.fit(edit self, step: Step) -> Step {
   claim if fits(step, @limits) { result == step and @helpers.size == old @helpers.size }
 
   match step {
-    :found(_) | :matched(_) | :missing | :call(_) => step
+    :answer(_) | :missing | :call(_) => step
     :check(tests, fallback, next) => @fit_tests(tests, fallback, @fit(next))
     :switch(subject, cases, otherwise) => {
       var fitted = List<Case>()
@@ -125,7 +125,7 @@ fn Divider.fit(edit self, step: Step) -> Step {
 }
 
 // Too many tests for one function become a chain of functions, which is built from its end.
-fn Divider.fit_tests(edit self, tests: [Test], fallback: Match?, take next: Step) -> Step {
+fn Divider.fit_tests(edit self, tests: [Test], fallback: Answer?, take next: Step) -> Step {
   proved require @can_use(next), every test in tests { is_within(subject_of(test), @reach) }
   claim @grew_from(old self) and @can_use(result)
   claim every run: Run {
@@ -278,7 +278,7 @@ fn nesting(step: Step) -> Int {
   claim every levels: Int { nests_within(step, levels) == (result <= levels) }
 
   match step {
-    :found(_) | :matched(_) | :missing | :call(_) => 0
+    :answer(_) | :missing | :call(_) => 0
     :check(_, _, next) => max(1, nesting(next))
     :switch(_, cases, otherwise) => {
       var deepest = max(1, nesting(otherwise))
@@ -293,7 +293,7 @@ fn comparisons(step: Step) -> Int {
   claim result == comparison_count(step)
 
   match step {
-    :found(_) | :matched(_) | :missing | :call(_) => 0
+    :answer(_) | :missing | :call(_) => 0
     :check(tests, _, next) => tests.size + comparisons(next)
     :switch(_, cases, otherwise) => {
       var total = cases.size + comparisons(otherwise)

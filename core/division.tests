@@ -1,12 +1,13 @@
 import ./samples {
-  SmallLimit, Word, found_for, interpret, match_for, named, near_misses, plain_lookup, vocabulary,
+  SmallLimit, Word, ascii_answer, interpret, interpret_longest, named, near_misses, plain_lookup,
+  vocabulary,
 }
 import ./tree
 
 // Lists how deep each of a step's comparisons is.
 fn comparison_depths(step: Step, depth: Int = 1) -> List<Int> {
   match step {
-    :found(_) | :matched(_) | :missing | :call(_) => []
+    :answer(_) | :missing | :call(_) => []
     :check(tests, _, next) => tests.map(_ => depth) + comparison_depths(next, depth)
     :switch(_, cases, otherwise) => {
       inner = cases.flat_map(case => comparison_depths(case.body, depth + 1))
@@ -57,8 +58,8 @@ test "the largest case is the one that moves to a helper" {
   whole = tree.build(named(["a", "while", "for"]), false)
   program = divide(whole, Limits { max_comparisons: 8 })
   expect program.helpers.size == 1
-    and program.helpers[0] is :check(_, none, :found(found))
-    and found == found_for("while")
+    and program.helpers[0] is :check(_, none, :answer(answer))
+    and answer == ascii_answer("while")
 }
 
 test "the largest limits divide nothing" {
@@ -68,10 +69,11 @@ test "the largest limits divide nothing" {
 }
 
 test "each part of a divided check returns the same match if its test fails" {
-  shorter = match_for("a")
+  shorter = ascii_answer("a")
   tests: List<Test> = [:length_at_least(3), :byte_is(1, :exactly('b')), :byte_is(2, :exactly('c'))]
-  whole = Step.check(tests, shorter, :matched(match_for("abc")))
+  whole = Step.check(tests, shorter, :answer(ascii_answer("abc")))
   program = divide(whole, Limits { max_comparisons: 1 })
   (input, answer) = each(("ab", "a 1"), ("axc", "a 1"), ("abx", "a 1"), ("abc", "abc 3"))
-  expect program.helpers.size == 2 and interpret(program.entry, input, program.helpers) == answer
+  expect program.helpers.size == 2
+    and interpret_longest(program.entry, input, program.helpers) == answer
 }

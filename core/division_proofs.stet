@@ -47,7 +47,7 @@ proof fn ignores_later_helpers(step: Step, count: Int, a: Run, b: Run) {
   claim outcome(step, a) == outcome(step, b)
 
   match step {
-    :found(_) | :matched(_) | :missing | :call(_) => {}
+    :answer(_) | :missing | :call(_) => {}
     :check(_, _, next) => ignores_later_helpers(next, count, a, b)
     :switch(_, cases, otherwise) => {
       ignores_later_helpers(otherwise, count, a, b)
@@ -94,7 +94,7 @@ proof fn looks_ignore_later_helpers(step: Step, count: Int, a: Watch, b: Watch) 
   claim looks(step, a) == looks(step, b)
 
   match step {
-    :found(_) | :matched(_) | :missing | :call(_) => {}
+    :answer(_) | :missing | :call(_) => {}
     :check(_, _, next) => looks_ignore_later_helpers(next, count, a, b)
     :switch(_, cases, otherwise) => {
       looks_ignore_later_helpers(otherwise, count, a, b)
@@ -127,7 +127,7 @@ spec fn reach_of(step: Step) -> Int {
   }
 
   match step {
-    :found(_) | :matched(_) | :missing | :call(_) => 0
+    :answer(_) | :missing | :call(_) => 0
     :check(tests, _, next) =>
       max(reach_of(next), largest(tests.map(test => reach_for(subject_of(test)))))
     :switch(subject, cases, otherwise) => max(

@@ -4,12 +4,13 @@ part longest_proofs
 
 import ./looks { Watch, looks, looks_at, reads_within, switches_within }
 import ./meaning {
-  Outcome, Run, accepts, are_distinct, calls_only_first, is_well_formed, match_or_default, outcome,
+  Outcome, Run, accepts, are_distinct, calls_only_first, is_well_formed, answer_or_default, outcome,
   passes, selects,
 }
-import ./steps { Case, Match, Step, Test }
+import ./steps { Answer, Case, Step, Test }
 import ./tree {
-  Conflict, Keyword, folded, is_conflict, is_consistent, names, pattern_of, same_byte, same_word,
+  Conflict, Keyword, answer_for, folded, is_conflict, is_consistent, names, pattern_of, same_byte,
+  same_word,
 }
 import ./word_set { WordBytes, is_word_byte }
 
@@ -23,7 +24,7 @@ type Matcher { keywords: List<Keyword>, ignore_case: Bool, word_bytes: WordBytes
   }
 
 // What to return if no candidate matches, which may depend on whether the next byte is a word byte.
-data Fallbacks { at_word_byte: Match?, otherwise: Match? }
+data Fallbacks { at_word_byte: Answer?, otherwise: Answer? }
 
 // The candidates that have the same byte at some position.
 data Group { byte: u8, members: List<Size> }
@@ -53,27 +54,29 @@ pub spec fn is_longest(
 }
 
 // Whether the outcome has the keyword's result and its length.
-pub spec fn gives(found: Outcome, keyword: Keyword) -> Bool {
-  found is :matched(word) and word.result == keyword.result and word.length == keyword.word.size
+pub spec fn gives(given: Outcome, keyword: Keyword) -> Bool {
+  given is :answer(answer)
+    and answer.result == keyword.result
+    and answer.length == keyword.word.size
 }
 
 // Whether the outcome is from a longest keyword that matches, and names it, or is the default and
 // none matches.
 pub spec fn is_answer(
-  found: Outcome,
+  given: Outcome,
   keywords: [Keyword],
   input: [u8],
   ignore_case: Bool,
   word_bytes: [u8],
 ) -> Bool {
-  if found is :default {
+  if given is :default {
     every keyword in keywords {
       not matches_start(keyword.word, input, ignore_case, word_bytes)
     }
   } else {
     any keyword in keywords {
-      gives(found, keyword)
-        and names(found, keyword, ignore_case)
+      gives(given, keyword)
+        and names(given, keyword, ignore_case)
         and is_longest(keyword, keywords, input, ignore_case, word_bytes)
     }
   }
@@ -158,7 +161,7 @@ fn Matcher.follow(
   candidates: [Size],
   start: Size,
   known_length: Size,
-  fallback: Match?,
+  fallback: Answer?,
 ) -> Step {
   proved require candidates.size > 0, @all_reach(candidates, start)
   claim terminates
@@ -214,7 +217,7 @@ fn Matcher.follow(
 }
 
 // Goes on from the end of a word that the input starts with, to the candidates that are longer.
-fn Matcher.after_word(self, candidates: [Size], shortest: Size, fallback: Match?) -> Step {
+fn Matcher.after_word(self, candidates: [Size], shortest: Size, fallback: Answer?) -> Step {
   proved require candidates.has(shortest),
     shortest < @keywords.size,
     @all_reach(candidates, @keywords[shortest].word.size)
@@ -229,13 +232,17 @@ fn Matcher.after_word(self, candidates: [Size], shortest: Size, fallback: Match?
   }
 
   keyword = @keywords[shortest]
-  word = match_of(keyword)
+  answer = answer_for(keyword.word, keyword.result)
   is_bounded = keyword.word.last() is some(last) and @word_bytes.has(last)
-  longer = candidates.filter(index => @keywords[index].word.size > word.length)
-  if longer.is_empty() and not is_bounded { return :matched(word) }
+  longer = candidates.filter(index => @keywords[index].word.size > answer.length)
+  if longer.is_empty() and not is_bounded { return :answer(answer) }
 
-  fallbacks = Fallbacks { at_word_byte: if is_bounded { fallback } else { word }, otherwise: word }
-  next = @branch(longer, word.length, word.length + 1, fallbacks)
+  fallbacks = Fallbacks {
+    at_word_byte: if is_bounded { fallback } else { answer },
+    otherwise: answer,
+  }
+
+  next = @branch(longer, answer.length, answer.length + 1, fallbacks)
   prove every run: Run {
     if @all_agree(candidates, length, run.input) and run.input.size > length {
       @picks(outcome(next, run), candidates, fallback, run.input)
@@ -253,7 +260,7 @@ fn Matcher.after_word(self, candidates: [Size], shortest: Size, fallback: Match?
     )
   }
 
-  :check([:length_at_least(word.length + 1)], word, next)
+  :check([:length_at_least(answer.length + 1)], answer, next)
 }
 
 // Switches on a position that the input and all the candidates have. A case knows whether its own
@@ -311,7 +318,7 @@ fn Matcher.branch(
   if cases.is_empty() { otherwise } else { :switch(:byte(position), cases, otherwise) }
 }
 
-fn Matcher.fallback_at(self, fallbacks: Fallbacks, byte: u8) -> Match? {
+fn Matcher.fallback_at(self, fallbacks: Fallbacks, byte: u8) -> Answer? {
   if @word_bytes.has(byte) { fallbacks.at_word_byte } else { fallbacks.otherwise }
 }
 
@@ -321,11 +328,11 @@ fn Matcher.fall_back(self, position: Size, fallbacks: Fallbacks) -> Step {
   claim is_sound(result, position + 1, @keywords)
   claim every run: Run {
     if position < run.input.size {
-      outcome(result, run) == match_or_default(@fallback_at(fallbacks, run.input[position]))
+      outcome(result, run) == answer_or_default(@fallback_at(fallbacks, run.input[position]))
     }
   }
 
-  last: Step = if fallbacks.otherwise is some(word) { :matched(word) } else { :missing }
+  last: Step = if fallbacks.otherwise is some(answer) { :answer(answer) } else { :missing }
   if fallbacks.at_word_byte == fallbacks.otherwise { return last }
 
   tests = @word_bytes.ranges.map(range => Test.byte_outside(position, range))
@@ -366,21 +373,6 @@ fn Matcher.groups_at(self, candidates: [Size], position: Size) -> List<Group> {
 
 inline fn Matcher.byte(self, index: Size, position: Size) -> u8 { @keywords[index].word[position] }
 
-fn checking(take tests: List<Test>, fallback: Match?, take next: Step) -> Step {
+fn checking(take tests: List<Test>, fallback: Answer?, take next: Step) -> Step {
   if tests.is_empty() { next } else { :check(tests, fallback, next) }
-}
-
-// In UTF-8, every byte but those from 80 to BF begins a character. So a character that the word has
-// only the start of counts as one.
-fn match_of(keyword: Keyword) -> Match {
-  claim result.result == keyword.result and result.length == keyword.word.size
-  claim result.word.value == keyword.word
-
-  characters = keyword.word.count(byte => byte is not 0x80..=0xbf)
-  Match {
-    word: Frozen.of(keyword.word),
-    result: keyword.result,
-    length: keyword.word.size,
-    characters,
-  }
 }

@@ -1,7 +1,7 @@
 import ./division { Limits }
 import ./samples {
-  Families, SmallLimit, Word, answer_of, count_as_equal, interpret, match_for, named, near_starts,
-  plain_longest, spell, vocabulary, words_of,
+  Families, SmallLimit, Word, answer_of, ascii_answer, count_as_equal, interpret_longest, named,
+  near_starts, plain_longest, spell, vocabulary, words_of,
 }
 
 test "the steps agree with a search of the list, whole or divided" (
@@ -17,8 +17,8 @@ test "the steps agree with a search of the list, whole or divided" (
   for input in near_starts(keywords) {
     longest = plain_longest(keywords, input, ignore_case, spell(word_bytes))
     expected = longest.map(keyword => answer_of(keyword.result, keyword.word.size))
-    expect interpret(whole, input) == expected
-    expect interpret(program.entry, input, program.helpers) == expected
+    expect interpret_longest(whole, input) == expected
+    expect interpret_longest(program.entry, input, program.helpers) == expected
   }
 }
 
@@ -56,30 +56,30 @@ test "a longest match refuses the lists that a lookup of the whole input does" (
 
 expect reach([]) == 1 and reach(named(["<<=", "<"])) == 4
 expect build([], false, "a") == :missing
-expect build(named([""]), false, "a") == :matched(match_for(""))
+expect build(named([""]), false, "a") == :answer(ascii_answer(""))
 
 test "a character counts as one, even if the word has only its start" {
   (word, characters) = each(("a", 1), ("é", 1), ("a≤b", 3), ("\u{1f600}\u{7ff}", 2))
-  expect match_of(Keyword(word, "1")).characters == characters
-  expect match_of(Keyword(word.bytes + [0xe2, 0x89], "1")).characters == characters + 1
+  expect answer_for(word.bytes, "1").characters == characters
+  expect answer_for(word.bytes + [0xe2, 0x89], "1").characters == characters + 1
 }
 
 test "the length is tested once for the bytes that every candidate has" {
   :check(tests, none, :switch(:byte(0), cases, :missing)) =
     build(named(["if", "do"]), false, []) else panic("expected a check and a switch")
   expect tests == [:length_at_least(2)]
-  expect cases.all(case => case.body is :check([:byte_is(1, _)], none, :matched(_)))
+  expect cases.all(case => case.body is :check([:byte_is(1, _)], none, :answer(_)))
 }
 
 test "a word that runs on gives way to a shorter one, however far back that ended" {
   whole = build(named(["", "a", "a-b", "a-bb", "a-bb-"]), false, "ab")
   (input, answer) = each(("a-bbb", "a 1"), ("a-ba", "a 1"), ("a-bb-b", "a-bb- 5"), ("ab", " 0"))
-  expect interpret(whole, input) == answer
+  expect interpret_longest(whole, input) == answer
 }
 
 test "a match has its word, in lower case if case is ignored" {
   (ignore_case, shown) = each((false, "IsÉ"), (true, "isÉ"))
-  :check(_, none, :check(_, none, :matched(found))) =
+  :check(_, none, :check(_, none, :answer(answer))) =
     build(named(["IsÉ"]), ignore_case, []) else panic("expected a length, some bytes and a match")
-  expect found.word.value == shown.bytes
+  expect answer.word.value == shown.bytes
 }

@@ -66,12 +66,12 @@ spec fn Matcher.matches(self, index: Size, input: [u8]) -> Bool {
 }
 
 // Like `gives` and `names`, for a keyword that's in lower case already.
-spec fn is_match_of(found: Outcome, keyword: Keyword) -> Bool {
-  gives(found, keyword) and found is :matched(given) and given.word.value == keyword.word
+spec fn is_match_of(given: Outcome, keyword: Keyword) -> Bool {
+  gives(given, keyword) and given is :answer(answer) and answer.word.value == keyword.word
 }
 
-spec fn Matcher.wins(self, index: Size, found: Outcome, candidates: [Size], input: [u8]) -> Bool {
-  @matches(index, input) and is_match_of(found, @keywords[index]) and every other in candidates {
+spec fn Matcher.wins(self, index: Size, given: Outcome, candidates: [Size], input: [u8]) -> Bool {
+  @matches(index, input) and is_match_of(given, @keywords[index]) and every other in candidates {
     if @matches(other, input) { @keywords[other].word.size <= @keywords[index].word.size }
   }
 }
@@ -79,18 +79,19 @@ spec fn Matcher.wins(self, index: Size, found: Outcome, candidates: [Size], inpu
 // Like `is_answer`, but for only some of the keywords, and with a fallback in place of the default.
 spec fn Matcher.picks(
   self,
-  found: Outcome,
+  given: Outcome,
   candidates: [Size],
-  fallback: Match?,
+  fallback: Answer?,
   input: [u8],
 ) -> Bool {
-  (found == match_or_default(fallback) and every index in candidates { not @matches(index, input) })
-    or any index in candidates { @wins(index, found, candidates, input) }
+  (given == answer_or_default(fallback)
+      and every index in candidates { not @matches(index, input) })
+    or any index in candidates { @wins(index, given, candidates, input) }
 }
 
 proof fn Matcher.all_keywords(
   self,
-  found: Outcome,
+  given: Outcome,
   indexes: [Size],
   keywords: [Keyword],
   word_bytes: [u8],
@@ -102,8 +103,8 @@ proof fn Matcher.all_keywords(
     @word_bytes.has(byte) == is_word_byte(byte, word_bytes, @ignore_case)
   }
 
-  require @picks(found, indexes, none, input)
-  claim is_answer(found, keywords, input, @ignore_case, word_bytes)
+  require @picks(given, indexes, none, input)
+  claim is_answer(given, keywords, input, @ignore_case, word_bytes)
 }
 
 // Whether the tests are for the word's bytes from `start` on, in order.
@@ -128,7 +129,7 @@ proof fn Matcher.shared_first(
   candidates: [Size],
   word: [u8],
   start: Size,
-  fallback: Match?,
+  fallback: Answer?,
   run: Run,
 ) {
   require tests.size <= Size.max_items()
@@ -154,12 +155,12 @@ proof fn Matcher.shared_first(
 // The shortest candidate is the fallback of those that are longer, unless it runs on.
 proof fn Matcher.longer_first(
   self,
-  found: Outcome,
+  given: Outcome,
   candidates: [Size],
   longer: [Size],
   shortest: Size,
-  fallback: Match?,
-  inner: Match?,
+  fallback: Answer?,
+  inner: Answer?,
   input: [u8],
 ) {
   require candidates.has(shortest), shortest < @keywords.size
@@ -175,12 +176,12 @@ proof fn Matcher.longer_first(
   require if @runs_on(length, input) {
     inner == fallback
   } else {
-    is_match_of(match_or_default(inner), @keywords[shortest])
+    is_match_of(answer_or_default(inner), @keywords[shortest])
   }
 
-  require @picks(found, longer, inner, input)
+  require @picks(given, longer, inner, input)
 
-  claim @picks(found, candidates, fallback, input)
+  claim @picks(given, candidates, fallback, input)
 }
 
 // Whether the group has just the candidates with its byte at the position, and there's one.

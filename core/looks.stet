@@ -20,7 +20,7 @@ pub spec fn looks_at(test: Test, watch: Watch) -> Bool {
 // this may be too high, but is never too low.
 pub spec fn looks(step: Step, watch: Watch) -> Int {
   match step {
-    :found(_) | :matched(_) | :missing => 0
+    :answer(_) | :missing => 0
     :call(index) => if index < watch.by_helpers.size { watch.by_helpers[index] } else { 0 }
     :check(tests, _, next) => tests.count(test => looks_at(test, watch)) + looks(next, watch)
     :switch(subject, cases, otherwise) => {
@@ -55,7 +55,7 @@ pub spec fn looks_only_once(program: Program) -> Bool {
 // Whether no switch on a byte has more than that many cases.
 pub spec fn switches_within(step: Step, width: Int) -> Bool {
   match step {
-    :found(_) | :matched(_) | :missing | :call(_) => true
+    :answer(_) | :missing | :call(_) => true
     :check(_, _, next) => switches_within(next, width)
     :switch(subject, cases, otherwise) => (subject is :length or cases.size <= width)
       and switches_within(otherwise, width)
@@ -71,7 +71,7 @@ pub proof fn more_width(step: Step, narrow: Int, wide: Int) {
 // Whether the step has no switch or test, of any kind, on a byte beyond the first `count`.
 pub spec fn reads_within(step: Step, count: Int) -> Bool {
   match step {
-    :found(_) | :matched(_) | :missing | :call(_) => true
+    :answer(_) | :missing | :call(_) => true
     :check(tests, _, next) => reads_within(next, count)
       and every test in tests { is_within(subject_of(test), count) }
     :switch(subject, cases, otherwise) => is_within(subject, count)

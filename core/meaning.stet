@@ -1,8 +1,8 @@
 // What the generated code does and how large it is, for the claims. None of this is compiled.
-import ./steps { Case, Found, Match, Pattern, Program, Step, Subject, Test }
+import ./steps { Answer, Case, Pattern, Program, Step, Subject, Test }
 
 // A fault is a read past the end of the input, or a call of a helper that isn't there.
-pub spec type Outcome = answer(Found) | matched(Match) | default | fault
+pub spec type Outcome = answer(Answer) | default | fault
 
 // One call of the generated function: its input, and what each helper returns for that input.
 pub spec data Run { input: List<u8>, returns: List<Outcome> }
@@ -44,19 +44,18 @@ pub spec fn subject_of(test: Test) -> Subject {
   }
 }
 
-pub spec fn match_or_default(found: Match?) -> Outcome {
-  if found is some(word) { :matched(word) } else { :default }
+pub spec fn answer_or_default(fallback: Answer?) -> Outcome {
+  if fallback is some(answer) { :answer(answer) } else { :default }
 }
 
 pub spec fn outcome(step: Step, run: Run) -> Outcome {
   match step {
-    :found(found) => :answer(found)
-    :matched(word) => :matched(word)
+    :answer(answer) => :answer(answer)
     :missing => :default
     :call(index) => if index < run.returns.size { run.returns[index] } else { :fault }
     :check(tests, fallback, next) => match tests.find_where(test => not passes(test, run.input)) {
       some(at) => if can_read(subject_of(tests[at]), run.input) {
-        match_or_default(fallback)
+        answer_or_default(fallback)
       } else {
         :fault
       }
@@ -89,7 +88,7 @@ pub spec fn program_outcome(program: Program, input: [u8]) -> Outcome {
 // Whether the step calls only the first `count` helpers.
 pub spec fn calls_only_first(step: Step, count: Int) -> Bool {
   match step {
-    :found(_) | :matched(_) | :missing => true
+    :answer(_) | :missing => true
     :call(index) => index < count
     :check(_, _, next) => calls_only_first(next, count)
     :switch(_, cases, otherwise) => calls_only_first(otherwise, count)
@@ -105,7 +104,7 @@ pub proof fn more_helpers(step: Step, fewer: Int, more: Int) {
 // Whether a compiler would take the step: no branch is empty, and no value matches two cases.
 pub spec fn is_well_formed(step: Step) -> Bool {
   match step {
-    :found(_) | :matched(_) | :missing | :call(_) => true
+    :answer(_) | :missing | :call(_) => true
     :check(tests, _, next) => tests.size > 0 and is_well_formed(next)
     :switch(_, cases, otherwise) => cases.size > 0
       and are_distinct(cases)
@@ -132,7 +131,7 @@ spec fn overlap(a: Pattern, b: Pattern) -> Bool {
 // Whether the step has at most that many branches inside one another.
 pub spec fn nests_within(step: Step, levels: Int) -> Bool {
   match step {
-    :found(_) | :matched(_) | :missing | :call(_) => levels >= 0
+    :answer(_) | :missing | :call(_) => levels >= 0
     :check(_, _, next) => levels >= 1 and nests_within(next, levels)
     :switch(_, cases, otherwise) => levels >= 1
       and nests_within(otherwise, levels)
@@ -149,7 +148,7 @@ pub spec fn comparison_count(step: Step) -> Int {
   claim result >= 0
 
   match step {
-    :found(_) | :matched(_) | :missing | :call(_) => 0
+    :answer(_) | :missing | :call(_) => 0
     :check(tests, _, next) => tests.size + comparison_count(next)
     :switch(_, cases, otherwise) =>
       cases.size + cases.sum(case => comparison_count(case.body)) + comparison_count(otherwise)

@@ -1,5 +1,5 @@
 // What the tests share: small vocabularies, a plain lookup, and a way to run steps.
-import ./steps { Found, Match, Pattern, Step, Test }
+import ./steps { Answer, Pattern, Step, Test }
 import ./tree { Keyword }
 
 // With so few bytes, words often share some. `@` and the backtick differ in the same bit as the two
@@ -58,10 +58,13 @@ pub fn vocabulary(words: [Word], ignore_case: Bool) -> List<Keyword> {
 pub fn named(words: [Text]) -> List<Keyword> { words.map(word => Keyword(word, word)) }
 
 // What the steps have for one of those, if it's ASCII.
-pub fn found_for(word: Str) -> Found { Found { word: word.bytes, result: word } }
-
-pub fn match_for(word: Str) -> Match {
-  Match { word: Frozen.of(copy word.bytes), result: word, length: word.size, characters: word.size }
+pub fn ascii_answer(word: Str) -> Answer {
+  Answer {
+    word: Frozen.of(copy word.bytes),
+    result: word,
+    length: word.size,
+    characters: word.size,
+  }
 }
 
 // The words, in each case, and all that are one byte away from any of them.
@@ -116,8 +119,6 @@ pub fn plain_longest(
 // How the tests write a longest match's answer.
 pub fn answer_of(result: Str, length: Size) -> Text { "{result} {length}" }
 
-fn text_of(word: Match) -> Text { answer_of(word.result, word.length) }
-
 fn passes(test: Test, input: [u8]) -> Bool {
   match test {
     :byte_is(position, expected) => matches(expected, input[position])
@@ -126,16 +127,25 @@ fn passes(test: Test, input: [u8]) -> Bool {
   }
 }
 
-// Does what the generated code would. A read past the end of the input panics.
+// What a lookup of the whole input would return, or none for the default.
 pub fn interpret(step: Step, input: [u8], helpers: [Step] = []) -> Text? {
+  follow(step, input, helpers)?.result
+}
+
+// What a longest match would return, or none for the default.
+pub fn interpret_longest(step: Step, input: [u8], helpers: [Step] = []) -> Text? {
+  follow(step, input, helpers).map(answer => answer_of(answer.result, answer.length))
+}
+
+// Does what the generated code would. A read past the end of the input panics.
+fn follow(step: Step, input: [u8], helpers: [Step]) -> Answer? {
   match step {
-    :found(found) => found.result
-    :matched(word) => text_of(word)
+    :answer(answer) => answer
     :missing => none
-    :call(index) => interpret(helpers[index], input, helpers[..index])
+    :call(index) => follow(helpers[index], input, helpers[..index])
     :check(tests, fallback, next) => {
-      if tests.any(test => not passes(test, input)) { return fallback.map(text_of) }
-      interpret(next, input, helpers)
+      if tests.any(test => not passes(test, input)) { return fallback }
+      follow(next, input, helpers)
     }
     :switch(subject, cases, otherwise) => {
       value: Int = match subject {
@@ -146,9 +156,9 @@ pub fn interpret(step: Step, input: [u8], helpers: [Step] = []) -> Text? {
       matching = cases.filter(case => matches(case.label, value))
       expect matching.size <= 1
       if matching.is_empty() {
-        interpret(otherwise, input, helpers)
+        follow(otherwise, input, helpers)
       } else {
-        interpret(matching[0].body, input, helpers)
+        follow(matching[0].body, input, helpers)
       }
     }
   }

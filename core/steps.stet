@@ -16,21 +16,19 @@ pub type Test = byte_is(Size, Pattern) | byte_outside(Size, ByteRange) | length_
 
 pub data Case { label: Pattern, body: Step }
 
-// A word that's the whole input, and its result. Here and in a Match, the word is in lower case if
-// case is ignored.
-pub data Found { word: List<u8>, result: Text }
-
-// A word that the input starts with, its result, and how long it is in bytes and in characters. The
-// word is shared, since a long one may be the fallback of a great many checks.
-pub data Match { word: Frozen<List<u8>>, result: Text, length: Size, characters: Size }
+// A listed word that the input is, or starts with, as both kinds of lookup answer with it. Only a
+// longest match writes the word's length, which is here in bytes and in characters. The word is in
+// lower case if case is ignored. It's shared, since a long one may be the fallback of a great many
+// checks.
+pub data Answer { word: Frozen<List<u8>>, result: Text, length: Size, characters: Size }
 
 // Every step ends by returning from the generated function, so no case falls through to the next.
 pub type Step =
-  | found(Found)
-  | matched(Match)
+  | answer(Answer)
+  // Returns the default.
   | missing
-  // Goes on to the step unless a test fails. Then it returns the match, or with none the default.
-  | check(List<Test>, Match?, Step)
+  // Goes on to the step unless a test fails. Then it returns the answer, or with none the default.
+  | check(List<Test>, Answer?, Step)
   // Goes on to the step if no case matches.
   | switch(Subject, List<Case>, Step)
   // Returns what the helper at this index returns.

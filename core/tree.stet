@@ -6,7 +6,7 @@ import ./meaning {
   Run, Outcome, accepts, are_distinct, calls_only_first, can_read, is_well_formed, outcome, passes,
   selects,
 }
-import ./steps { Case, Found, Pattern, Step, Subject, Test }
+import ./steps { Answer, Case, Pattern, Step, Subject, Test }
 
 // A string to recognize, and the expression in the target's language that it stands for.
 pub data Keyword { word: List<u8>, result: Text }
@@ -44,16 +44,12 @@ pub spec fn is_shown_as(word: [u8], shown: [u8], ignore_case: Bool) -> Bool {
 
 // Whether the outcome has the keyword's result, in a lookup of the whole input.
 pub spec fn answers(given: Outcome, keyword: Keyword) -> Bool {
-  given is :answer(found) and found.result == keyword.result
+  given is :answer(answer) and answer.result == keyword.result
 }
 
 // Whether the outcome, in either kind of lookup, is from a place that names the keyword's word.
 pub spec fn names(given: Outcome, keyword: Keyword, ignore_case: Bool) -> Bool {
-  match given {
-    :answer(found) => is_shown_as(keyword.word, found.word, ignore_case)
-    :matched(found) => is_shown_as(keyword.word, found.word.value, ignore_case)
-    :default | :fault => false
-  }
+  given is :answer(answer) and is_shown_as(keyword.word, answer.word.value, ignore_case)
 }
 
 // Whether the two keywords count as equal, and have different results.
@@ -221,7 +217,7 @@ fn Vocabulary.separate(self, candidates: [Size], unread: [Size]) -> Step fails C
 
   next: Step = if telling.is_empty() {
     word = folded(@keywords[candidates[0]].word, @ignore_case)
-    :found(Found { word, result: @shared_result(candidates) })
+    :answer(answer_for(word, @shared_result(candidates)))
   } else {
     // allow(deep-input): a tree that's n switches deep takes over n keywords of n bytes each
     @split(candidates, telling)
@@ -314,6 +310,16 @@ fn Vocabulary.pattern(self, byte: u8) -> Pattern { pattern_of(byte, @ignore_case
 // Returns what matches a byte of a folded word.
 pub fn pattern_of(byte: u8, ignore_case: Bool) -> Pattern {
   if ignore_case and byte is 'a'..='z' { :either_case(byte) } else { :exactly(byte) }
+}
+
+// In UTF-8, every byte but those from 80 to BF begins a character. So a character that the word has
+// only the start of counts as one.
+pub fn answer_for(take word: List<u8>, take value: Text) -> Answer {
+  claim result.word.value == old word and result.result == old value
+  claim result.length == (old word).size
+
+  (length, characters) = (word.size, word.count(byte => byte is not 0x80..=0xbf))
+  Answer { word: Frozen.of(word), result: value, length, characters }
 }
 
 // The cases are sorted so that the order of the keywords makes no difference to the code.

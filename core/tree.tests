@@ -1,5 +1,5 @@
 import ./samples {
-  CrowdedWord, Word, count_as_equal, found_for, interpret, matches, named, near_misses,
+  CrowdedWord, Word, ascii_answer, count_as_equal, interpret, matches, named, near_misses,
   plain_lookup, spell, vocabulary,
 }
 
@@ -56,7 +56,7 @@ test "a list is refused only for two equal words whose results differ" (
 expect build([], false) == :missing
 
 expect build(named(["", ""]), false)
-  == :switch(:length, [Case { label: :exactly(0), body: :found(found_for("")) }], :missing)
+  == :switch(:length, [Case { label: :exactly(0), body: :answer(ascii_answer("")) }], :missing)
 
 expect build([Keyword("if", "1"), Keyword("do", "2"), Keyword("if", "3")], false) fails Conflict {
   first: 0,
@@ -100,8 +100,8 @@ test "a tie goes to the leftmost position" {
 
 test "a byte that all the candidates share is tested once" {
   cases: List<Case> = [
-    Case { label: :exactly('f'), body: :found(found_for("if")) },
-    Case { label: :exactly('n'), body: :found(found_for("in")) },
+    Case { label: :exactly('f'), body: :answer(ascii_answer("if")) },
+    Case { label: :exactly('n'), body: :answer(ascii_answer("in")) },
   ]
   expect after_length(["in", "if"])
     == :check([:byte_is(0, :exactly('i'))], none, :switch(:byte(1), cases, :missing))
@@ -146,7 +146,7 @@ test "the tree splits by length, and then always by the best position" (
 
 test "a result has its word, in lower case if case is ignored" {
   (ignore_case, shown) = each((false, "IsÉ"), (true, "isÉ"))
-  :switch(:length, [Case { body: :check(_, none, :found(found)), .. }], :missing) =
+  :switch(:length, [Case { body: :check(_, none, :answer(answer)), .. }], :missing) =
     build(named(["IsÉ"]), ignore_case) else panic("expected a length, some bytes and a result")
-  expect found.word == shown.bytes
+  expect answer.word.value == shown.bytes
 }

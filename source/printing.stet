@@ -1,5 +1,5 @@
 // Writes a program's steps in a target's syntax.
-import ../core/steps { Case, Found, Match, Pattern, Program, Step, Subject, Test }
+import ../core/steps { Answer, Case, Pattern, Program, Step, Subject, Test }
 import ./comments { Commenter }
 import ./syntax { Templates }
 import ./template { Slot, Template, Writer }
@@ -51,9 +51,8 @@ fn Printer.function(self, edit writer: Writer, template: Template, number: Int, 
 
 fn Printer.step(self, edit writer: Writer, step: Step) {
   match step {
-    :found(found) => @answer(edit writer, found)
-    :matched(word) => @matched(edit writer, word)
-    :missing => @matched(edit writer, none)
+    :answer(answer) => @answer(edit writer, answer)
+    :missing => @answer(edit writer, none)
     :call(index) => @call(edit writer, index + 1)
     :check(tests, fallback, next) => {
       for some_tests in tests.chunks(tests_per_guard) {
@@ -71,39 +70,32 @@ fn Printer.step(self, edit writer: Writer, step: Step) {
   }
 }
 
-fn Printer.answer(self, edit writer: Writer, found: Found) {
-  writer.expand(@templates.answer, (edit out, _) => @result(edit out, found.result, found.word))
-}
-
-// Returns the match, or with none the default.
-fn Printer.matched(self, edit writer: Writer, matched: Match?) {
-  writer.expand(@templates.result, (edit out, slot) => match (slot, matched) {
+// Writes the statement that returns a word's answer, or with none the default.
+fn Printer.answer(self, edit writer: Writer, answer: Answer?) {
+  writer.expand(@templates.answer, (edit out, slot) => match (slot, answer) {
     (:name, _) => out.add(@name)
-    (:value, some(found)) => @result(edit out, found.result, found.word.value)
+    (:value, some(listed)) => {
+      out.add(listed.result)
+      if @commenter is some(commenter) { out.comment(commenter.comment(listed.word.value, @fresh)) }
+    }
     (:value, none) => out.add(@default)
-    (_, some(found)) => @match_length(edit out, found)
+    (_, some(listed)) => @answer_length(edit out, listed)
     (_, none) => out.add("0")
   })
 }
 
-// Every listed word's result is written here.
-fn Printer.result(self, edit writer: Writer, value: Str, word: [u8]) {
-  writer.add(value)
-  if @commenter is some(commenter) { writer.comment(commenter.comment(word, @fresh)) }
-}
-
-fn Printer.match_length(self, edit writer: Writer, word: Match) {
-  if @templates.text_length is some(template) and word.characters != word.length {
+fn Printer.answer_length(self, edit writer: Writer, answer: Answer) {
+  if @templates.text_length is some(template) and answer.characters != answer.length {
     writer.expand(template, (edit out, slot) => {
-      out.add("{if slot is :characters { word.characters } else { word.length }}")
+      out.add("{if slot is :characters { answer.characters } else { answer.length }}")
     })
   } else {
-    writer.add("{word.length}")
+    writer.add("{answer.length}")
   }
 }
 
 fn Printer.call(self, edit writer: Writer, number: Int) {
-  writer.expand(@templates.answer, (edit value, _) => {
+  writer.expand(@templates.pass_on, (edit value, _) => {
     value.expand(@templates.call, (edit out, slot) => {
       if slot is :name { out.add(@name) } else { out.add("{number}") }
     })
@@ -111,9 +103,9 @@ fn Printer.call(self, edit writer: Writer, number: Int) {
 }
 
 // Writes an `if` that returns the fallback, or else the default, unless all the tests pass.
-fn Printer.guard(self, edit writer: Writer, tests: [Test], fallback: Match?) {
+fn Printer.guard(self, edit writer: Writer, tests: [Test], fallback: Answer?) {
   writer.expand(@templates.guard, (edit out, slot) => {
-    if slot is :body { return @matched(edit out, fallback) }
+    if slot is :body { return @answer(edit out, fallback) }
     for index, test in tests {
       if index > 0 {
         out.expand(@templates.either, (edit _, _) => {})

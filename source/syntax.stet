@@ -75,7 +75,10 @@ pub type Templates {
   pub readonly function: Template,
   pub readonly helper: Template,
   pub readonly call: Template,
+  // Returns a word's result or the default. Like the three above, it depends on the kind of lookup.
   pub readonly answer: Template,
+  // Returns what a helper gave, just as it is. It's the syntax's `answer` in both kinds.
+  pub readonly pass_on: Template,
   pub readonly length: Template,
   pub readonly byte: Template,
   pub readonly character: Template?,
@@ -86,8 +89,6 @@ pub type Templates {
   pub readonly differs: Template,
   pub readonly letter_differs: Template,
   pub readonly either: Template,
-  // Returns a result or the default, where `answer` returns what a helper gave.
-  pub readonly result: Template,
   pub readonly text_length: Template?,
   pub readonly shorter: Template,
   pub readonly between: Template,
@@ -108,6 +109,7 @@ pub fn read_templates(syntax: Syntax) -> Templates fails BadTemplate {
     helper: parse("helper", syntax.helper, [:number, :body], [:name, :type]),
     call: parse("call", syntax.call, [:number], [:name]),
     answer: parse("answer", syntax.answer, [:value]),
+    pass_on: parse("answer", syntax.answer, [:value]),
     length: parse("length", syntax.length, []),
     byte: parse("byte", syntax.byte, [:position]),
     character: syntax.character.map(text => parse("character", text, [:character])),
@@ -118,7 +120,6 @@ pub fn read_templates(syntax: Syntax) -> Templates fails BadTemplate {
     differs: parse("differs", syntax.differs, [:subject, :value]),
     letter_differs: parse_for_letter("letter_differs", syntax.letter_differs, [:subject]),
     either: parse("either", syntax.either, []),
-    result: parse("answer", syntax.answer, [:value]),
     // A lookup of the whole input has no use for the rest.
     text_length: none,
     shorter: Template.blank(),
@@ -132,7 +133,7 @@ pub fn read_longest_templates(syntax: Syntax) -> Templates fails BadTemplate {
     function: parse("longest_function", syntax.longest_function, [:body], [:name, :type, :reach]),
     helper: parse("longest_helper", syntax.longest_helper, [:number, :body], [:name, :type]),
     call: parse("longest_call", syntax.longest_call, [:number], [:name]),
-    result: parse("longest_answer", syntax.longest_answer, [:value, :length], [:name]),
+    answer: parse("longest_answer", syntax.longest_answer, [:value, :length], [:name]),
     text_length: syntax.text_length.map(
       text => parse("text_length", text, [:characters], [:length])
     ),
