@@ -7,18 +7,19 @@ pub module
 must only panic explicitly
 
 import ./core/division { fits }
+import ./core/keyword_list { folded, is_conflict, is_consistent, names, same_word }
 import ./core/longest { gives, is_longest, matches_start }
 import ./core/looks { looks_only_once, program_reads_within, switches_within }
 import ./core/meaning { is_well_formed, program_outcome }
 import ./core/steps { Program }
-import ./core/tree { answers, folded, is_conflict, is_consistent, names, same_word }
+import ./core/tree { answers }
 import ./source/comments { Commenter }
 import ./source/printing { Printer }
 import ./source/syntax as syntaxes { Templates }
 import ./source/template
 
-pub type Keyword = tree.Keyword
-pub type Conflict = tree.Conflict
+pub type Keyword = keyword_list.Keyword
+pub type Conflict = keyword_list.Conflict
 pub type Limits = division.Limits
 pub type Limit = division.Limit
 pub type Syntax = syntaxes.Syntax

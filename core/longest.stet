@@ -2,16 +2,16 @@
 // to right and never go back, since each knows which shorter word to return if it gets no further.
 part longest_proofs
 
+import ./keyword_list {
+  Conflict, Keyword, answer_for, folded, is_conflict, is_consistent, names, pattern_of, same_byte,
+  same_word,
+}
 import ./looks { Watch, looks, looks_at, reads_within, switches_within }
 import ./meaning {
   Outcome, Run, accepts, are_distinct, calls_only_first, is_well_formed, answer_or_default, outcome,
   passes, selects,
 }
 import ./steps { Answer, Case, Step, Test }
-import ./tree {
-  Conflict, Keyword, answer_for, folded, is_conflict, is_consistent, names, pattern_of, same_byte,
-  same_word,
-}
 import ./word_set { WordBytes, is_word_byte }
 
 // The keywords, in lower case if case is ignored. A candidate is an index into them.

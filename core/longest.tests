@@ -3,6 +3,7 @@ import ./samples {
   Families, SmallLimit, Word, answer_of, ascii_answer, count_as_equal, interpret_longest, named,
   near_starts, plain_longest, spell, vocabulary, words_of,
 }
+import ./tree
 
 test "the steps agree with a search of the list, whole or divided" (
   families: Families,
@@ -57,12 +58,6 @@ test "a longest match refuses the lists that a lookup of the whole input does" (
 expect reach([]) == 1 and reach(named(["<<=", "<"])) == 4
 expect build([], false, "a") == :missing
 expect build(named([""]), false, "a") == :answer(ascii_answer(""))
-
-test "a character counts as one, even if the word has only its start" {
-  (word, characters) = each(("a", 1), ("é", 1), ("a≤b", 3), ("\u{1f600}\u{7ff}", 2))
-  expect answer_for(word.bytes, "1").characters == characters
-  expect answer_for(word.bytes + [0xe2, 0x89], "1").characters == characters + 1
-}
 
 test "the length is tested once for the bytes that every candidate has" {
   :check(tests, none, :switch(:byte(0), cases, :missing)) =

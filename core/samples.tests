@@ -1,6 +1,6 @@
 // What the tests share: small vocabularies, a plain lookup, and a way to run steps.
+import ./keyword_list { Keyword }
 import ./steps { Answer, Pattern, Step, Test }
-import ./tree { Keyword }
 
 // With so few bytes, words often share some. `@` and the backtick differ in the same bit as the two
 // cases of a letter do, and so do the last two.

@@ -1,6 +1,6 @@
 // The bytes that a word is made of, so that a longest match doesn't find `in` in `index`.
+import ./keyword_list { folded, same_byte }
 import ./steps { ByteRange }
-import ./tree { folded, same_byte }
 
 // The set is kept as the fewest ranges, since each one costs the generated code a comparison.
 pub type WordBytes { pub readonly ranges: List<ByteRange> }
