@@ -6,13 +6,11 @@ pub module
 
 must only panic explicitly
 
-import ./core/division { fits }
-import ./core/keyword_list { folded, is_conflict, is_consistent, names, same_word }
-import ./core/longest { gives, is_longest, matches_start }
-import ./core/looks { looks_only_once, program_reads_within, switches_within }
-import ./core/meaning { is_well_formed, program_outcome }
+import ./core/division
+import ./core/keyword_list { folded, is_conflict, is_consistent }
+import ./core/longest
+import ./core/planning { plan }
 import ./core/steps { Program }
-import ./core/tree { answers }
 import ./source/comments { Commenter }
 import ./source/printing { Printer }
 import ./source/syntax as syntaxes { Templates }
@@ -58,7 +56,8 @@ pub fn generate(lookup: Lookup, syntax: Syntax, limits: Limits = Limits {}) -> T
 
   templates = syntaxes.read_templates(syntax)
   commenter = lookup.commenter(syntax)
-  lookup.print(templates, commenter, plan(lookup.keywords, lookup.ignore_case, limits))
+  program = plan(:whole, lookup.keywords, lookup.ignore_case, limits)
+  lookup.print(templates, commenter, program)
 }
 
 // Like `generate`, but the function finds the longest keyword that its input starts with, and gives
@@ -85,11 +84,8 @@ pub fn generate_longest(
 
   templates = syntaxes.read_longest_templates(syntax)
   commenter = lookup.commenter(syntax)
-  lookup.print(
-    templates,
-    commenter,
-    plan_longest(lookup.keywords, lookup.ignore_case, word_bytes, limits),
-  )
+  program = plan(:longest(word_bytes), lookup.keywords, lookup.ignore_case, limits)
+  lookup.print(templates, commenter, program)
 }
 
 fn Lookup.commenter(self, syntax: Syntax) -> Commenter? fails BadTemplate {
@@ -133,186 +129,4 @@ fn Lookup.fresh_name(self) -> Text {
   }
 
   name
-}
-
-// Decides on every branch and helper, which leaves only their spelling to the syntax.
-fn plan(keywords: [Keyword], ignore_case: Bool, limits: Limits) -> Program fails Conflict {
-  // Every listed string gets its own result.
-  claim if succeeds {
-    every input: List<u8> {
-      every keyword in keywords {
-        if same_word(keyword.word, input, ignore_case) {
-          answers(program_outcome(result, input), keyword)
-        }
-      }
-    }
-  }
-
-  // The place that gives it names that word.
-  claim if succeeds {
-    every input: List<u8> {
-      every keyword in keywords {
-        if same_word(keyword.word, input, ignore_case) {
-          names(program_outcome(result, input), keyword, ignore_case)
-        }
-      }
-    }
-  }
-
-  // Someone who steps through the code is never shown a word that isn't their input.
-  claim if succeeds {
-    every input: List<u8> {
-      if program_outcome(result, input) is :answer(answer) {
-        same_word(answer.word.value, input, ignore_case)
-      }
-    }
-  }
-
-  // Every other string gets the default.
-  claim if succeeds {
-    every input: List<u8> {
-      if every keyword in keywords { not same_word(keyword.word, input, ignore_case) } {
-        program_outcome(result, input) is :default
-      }
-    }
-  }
-
-  // No input is read past its end, and none leads to a helper that's missing.
-  claim if succeeds {
-    every input: List<u8> { program_outcome(result, input) is not :fault }
-  }
-
-  // A list is refused exactly when it has a conflict, and the refusal points to one.
-  claim if fails conflict {
-    is_conflict(keywords, conflict.first, conflict.second, ignore_case)
-  }
-
-  claim if succeeds { is_consistent(keywords, ignore_case) }
-
-  // Every function is within the limits.
-  claim if succeeds {
-    fits(result.entry, limits) and every helper in result.helpers { fits(helper, limits) }
-  }
-
-  // A function that fits the limits isn't divided.
-  claim if succeeds and tree.build(keywords, ignore_case) returns undivided {
-    if fits(undivided, limits) { result.entry == undivided and result.helpers.is_empty() }
-  }
-
-  // No `if` or switch is empty, and no switch has two cases for one value.
-  claim if succeeds {
-    is_well_formed(result.entry) and every helper in result.helpers { is_well_formed(helper) }
-  }
-
-  // No byte is looked at twice, unless a switch on it has too many cases for one function. That
-  // never happens if a function may have a case for every byte.
-  claim if succeeds and tree.build(keywords, ignore_case) returns undivided {
-    if switches_within(undivided, limits.max_comparisons) { looks_only_once(result) }
-  }
-
-  claim if succeeds and limits.max_comparisons >= 256 { looks_only_once(result) }
-
-  claim terminates
-  claim never panics except ["deep recursion"]
-
-  division.divide(tree.build(keywords, ignore_case), limits)
-}
-
-// The same, for a longest match.
-fn plan_longest(keywords: [Keyword], ignore_case: Bool, word_bytes: [u8], limits: Limits) -> Program
-    fails Conflict {
-  // The longest keyword that matches gives its result and its length.
-  claim if succeeds {
-    every input: List<u8> {
-      every keyword in keywords {
-        if is_longest(keyword, keywords, input, ignore_case, word_bytes) {
-          gives(program_outcome(result, input), keyword)
-        }
-      }
-    }
-  }
-
-  // The place that gives them names that word.
-  claim if succeeds {
-    every input: List<u8> {
-      every keyword in keywords {
-        if is_longest(keyword, keywords, input, ignore_case, word_bytes) {
-          names(program_outcome(result, input), keyword, ignore_case)
-        }
-      }
-    }
-  }
-
-  // Someone who steps through the code is never shown a word that isn't the one just matched.
-  claim if succeeds {
-    every input: List<u8> {
-      if program_outcome(result, input) is :answer(answer) {
-        same_word(answer.word.value, input.first_items(answer.length), ignore_case)
-      }
-    }
-  }
-
-  // The default is given exactly when no keyword matches.
-  claim if succeeds {
-    every input: List<u8> {
-      (program_outcome(result, input) is :default) == every keyword in keywords {
-        not matches_start(keyword.word, input, ignore_case, word_bytes)
-      }
-    }
-  }
-
-  // A lexer that moves on by the length never passes the end of its buffer, or part of a listed
-  // word.
-  claim if succeeds {
-    every input: List<u8> {
-      if program_outcome(result, input) is :answer(answer) {
-        answer.length <= input.size and any keyword in keywords {
-          same_word(keyword.word, input[..answer.length], ignore_case)
-        }
-      }
-    }
-  }
-
-  // No input is read past its end, and none leads to a helper that's missing.
-  claim if succeeds {
-    every input: List<u8> { program_outcome(result, input) is not :fault }
-  }
-
-  // Nothing is read that's more than one byte beyond the length of the longest keyword.
-  claim if succeeds {
-    every length: Size {
-      if every keyword in keywords { keyword.word.size <= length } {
-        program_reads_within(result, length + 1)
-      }
-    }
-  }
-
-  // The rest are as for `plan`.
-  claim if fails conflict {
-    is_conflict(keywords, conflict.first, conflict.second, ignore_case)
-  }
-
-  claim if succeeds { is_consistent(keywords, ignore_case) }
-  claim if succeeds {
-    fits(result.entry, limits) and every helper in result.helpers { fits(helper, limits) }
-  }
-
-  claim if succeeds and longest.build(keywords, ignore_case, word_bytes) returns undivided {
-    if fits(undivided, limits) { result.entry == undivided and result.helpers.is_empty() }
-  }
-
-  claim if succeeds {
-    is_well_formed(result.entry) and every helper in result.helpers { is_well_formed(helper) }
-  }
-
-  claim if succeeds and longest.build(keywords, ignore_case, word_bytes) returns undivided {
-    if switches_within(undivided, limits.max_comparisons) { looks_only_once(result) }
-  }
-
-  claim if succeeds and limits.max_comparisons >= 256 { looks_only_once(result) }
-
-  claim terminates
-  claim never panics except ["deep recursion"]
-
-  division.divide(longest.build(keywords, ignore_case, word_bytes), limits)
 }

@@ -17,7 +17,9 @@ pub type Limit = Int where it >= 1
 pub data Limits {
   // How many branches may be inside one another. A switch is one level, and so is an `if`.
   max_nesting: Limit = 16,
-  // Each case of a switch is one comparison, and so is each byte that an `if` tests.
+  // Each case of a switch is one comparison, and so is each byte that an `if` tests. In a longest
+  // match, so is a test of the length, and a test for a word byte is one for each range of
+  // consecutive bytes in the set.
   max_comparisons: Limit = 1000,
 }
 
