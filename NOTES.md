@@ -1,6 +1,7 @@
 # Notes
 ## Open questions
-None.
+1. Should C's `comment_breakers` be empty? Its two breakers are in `target_breakers` too, so most callers would see no change. But `Syntax { ..targets.c, target_breakers: [] }` would stop escaping a final `\`, so for now C keeps both.
+2. Should a block comment's marks be breakers once their placeholders are filled in? For now they count as they're written in the template, so a mark that has `${fresh}` or `$${` isn't escaped in a word that has what it stands for.
 
 ## Rules that always hold
 These are for a lookup and a syntax that keep to the limits in README.md.

@@ -6,7 +6,7 @@
 pub module
 
 import ./keywords { Syntax }
-import ./source/spelling { line_splices }
+import ./source/breakers { Preset }
 
 // For C99 or C++: `type name(const char *text, size_t size)`. The text needs no NUL at its end.
 // The parameters end in _, because a macro can paste together a name like kw_size that's in no
@@ -54,7 +54,8 @@ pub const c: Syntax = Syntax {
   letter_differs: `(${subject} | 32) != ${lower}`,
   either: " || ",
   comment: `// ${word}`,
-  target_breakers: line_splices,
+  comment_breakers: Preset.c.comment_breakers,
+  target_breakers: Preset.c.target_breakers,
   longest_function: `
     ${type} ${name}(const char *${fresh}_text_, size_t ${fresh}_size_, size_t *${fresh}_length_) {
       const unsigned char *${fresh} = (const unsigned char *)${fresh}_text_;
@@ -94,9 +95,8 @@ pub const go: Syntax = Syntax {
   letter_differs: `${subject}|32 != ${lower}`,
   either: " || ",
   comment: `// ${word}`,
-  comment_breakers: [],
-  // `go vet` and gofmt take this for a build constraint, even at the end of a line.
-  target_breakers: ["+build"],
+  comment_breakers: Preset.go.comment_breakers,
+  target_breakers: Preset.go.target_breakers,
   longest_function: "func $\{name}($\{fresh} string, $\{fresh}Length *int) $\{type} \{\n\t$\{body}\n}",
   longest_helper: "func $\{fresh}$\{name}Part$\{number}($\{fresh} string, $\{fresh}Length *int) $\{type} \{\n\t$\{body}\n}",
   longest_call: `${fresh}${name}Part${number}(${fresh}, ${fresh}Length)`,
@@ -147,7 +147,8 @@ pub const rust: Syntax = Syntax {
   letter_differs: `(${subject} | 32) != ${lower}`,
   either: " || ",
   comment: `// ${word}`,
-  comment_breakers: [],
+  comment_breakers: Preset.rust.comment_breakers,
+  target_breakers: Preset.rust.target_breakers,
   // Each result is the body of a function that returns the caller's type, as it is in a lookup of
   // the whole input. Written straight into the tuple, it couldn't use `?` or `return`.
   longest_function: `
@@ -222,7 +223,8 @@ pub const python: Syntax = Syntax {
   letter_differs: `(${subject} | 32) != ${lower}`,
   either: " or ",
   comment: `# ${word}`,
-  comment_breakers: [],
+  comment_breakers: Preset.python.comment_breakers,
+  target_breakers: Preset.python.target_breakers,
   // Only the part of the text that's within reach is copied and encoded. The type has three quotes
   // around it, since it may have quotes of its own.
   longest_function: `

@@ -1,13 +1,10 @@
 // Spells a word, which may be any bytes, so that it can stand in a comment.
-
-// The breakers that would join the next line to a comment in C.
-pub const line_splices: List<Text> = ["\\\n", "??/\n"]
+import ./breakers { Breaker }
 
 pub type Speller {
   // What goes before an escaped byte's two hex digits.
   pub readonly escape: Text,
-  // What a comment can't hold. One that ends in a line break only counts at the end of the word.
-  breakers: List<Text>,
+  breakers: List<Breaker>,
 }
   claim is_one_line(@escape)
 
@@ -18,7 +15,7 @@ spec fn is_one_line(text: [u8]) -> Bool {
 
 // The escape is `\x`, with as many more x's as it takes to be in none of the words. So an escaped
 // word is never taken for one that's written as it is.
-pub fn Speller.new(words: [List<u8>], take breakers: List<Text>) -> Speller {
+pub fn Speller.new(words: [List<u8>], take breakers: List<Breaker>) -> Speller {
   claim every word in words { not word.contains(result.escape) }
 
   var escape = `\x`
@@ -42,7 +39,7 @@ pub fn Speller.spell(self, word: [u8]) -> Text {
 
     if word.decode_char(at) is some((character, size))
         and is_harmless(character)
-        and not @breaks_at(word, at + size) {
+        and not @breakers.any(breaker => breaker.ends_at(word, at + size)) {
       spelled.push_char(character)
       at += size
     } else {
@@ -62,19 +59,4 @@ table is_harmless(character: Char) -> Bool {
   '\u{202a}'..='\u{202e}' or '\u{2066}'..='\u{2069}' => false  // Changes of direction
   '\u{feff}'                             => false              // A byte order mark
   else                                   => true
-}
-
-// Whether the word's first `end` bytes finish a breaker.
-fn Speller.breaks_at(self, word: [u8], end: Size) -> Bool {
-  proved require end <= word.size
-
-  @breakers.any(breaker => match breaker.strip_suffix("\n") {
-    // Neither of these has a last byte that a comment could show.
-    _ if breaker is "" | "\n" => false
-    none => word[..end].ends_with(breaker)
-    // C's compilers join lines even if there are blanks after the backslash.
-    some(ending) if line_splices.has(breaker) =>
-      end == word.size and word.trim_end().ends_with(ending)
-    some(ending) => end == word.size and word.ends_with(ending)
-  })
 }

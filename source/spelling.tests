@@ -1,8 +1,10 @@
 import codec
+import ./breakers { breakers_in }
 
-const breakers: List<Text> = ["\\\n", "??/\n", "*/"]
+const listed: List<Text> = ["\\\n", "??/\n", "*/"]
+const counted = breakers_in(`// ${word}`, listed)
 
-fn spelled(word: [u8]) -> Text { Speller([copy word], breakers).spell(word) }
+fn spelled(word: [u8]) -> Text { Speller([copy word], counted).spell(word) }
 
 test "a word that's harmless is written as it is" {
   word = each(
@@ -76,10 +78,10 @@ test "each word can be read back from its spelling, which has no breaker" (
   others: List<List<u8>>,
 ) {
   words = crowded.map(parts => concat(parts.map(part => part.text.bytes))) + others
-  speller = Speller(words, breakers)
+  speller = Speller(words, counted)
   for word in words {
     text = speller.spell(word)
     expect read_back(text, speller.escape) == word
-    expect not breakers.any(breaker => "{text.trim_end()}\n".contains(breaker))
+    expect not listed.any(breaker => "{text.trim_end()}\n".contains(breaker))
   }
 }

@@ -1,5 +1,5 @@
 // How a target language writes each part of a lookup.
-import ./spelling { line_splices }
+import ./breakers { Preset }
 import ./template { BadTemplate, Slot, Template, parse }
 
 // Each field is a template, in which a placeholder such as `${body}` is filled in, and `$${` stands
@@ -42,12 +42,15 @@ pub data Syntax {
 
   // A comment that names a `${word}`, for the end of a line. It's needed only for comments.
   comment: Text = "",
-  // What a comment can't hold, so that a word's last byte of it is escaped. One that ends in a line
-  // break counts only at the end of the line.
-  comment_breakers: List<Text> = line_splices,
-  // More breakers, which a target sets for its language. They're apart from the others so that a
-  // syntax that starts from the target keeps them, whatever `comment_breakers` it gives.
-  target_breakers: List<Text> = [],
+  // The texts that a comment can't hold. Where a word has one, its last byte is escaped. One that
+  // ends in a line feed counts only at the very end of the line, but for C's two, a `\` and a `??/`
+  // there, which count with final blanks after them too. Those two are the default. The whole rule
+  // is in breakers.stet.
+  comment_breakers: List<Text> = Preset.unknown.comment_breakers,
+  // More breakers, with the same rule for line feeds and final blanks, which a target sets for its
+  // language. They're apart from the others so that a syntax that starts from the target keeps
+  // them, whatever `comment_breakers` it gives.
+  target_breakers: List<Text> = Preset.unknown.target_breakers,
 
   // The rest are only for a longest match, and a syntax that's never used for one can leave them
   // out.
