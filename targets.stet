@@ -178,23 +178,13 @@ pub const rust: Syntax = Syntax {
 // `start: int = 0` too, and returns `(result, length)`.
 //
 // The caller's module may have its own `len`, `str` or `TypeError`, such as a token or the lookup
-// itself, so the annotation is quoted and no statement names a built-in. Plain bytes and a plain
-// str are told first, by the tests that cost least.
+// itself, so the annotation is quoted and no statement names a built-in.
 pub const python: Syntax = Syntax {
   function: `
     def ${name}(${fresh}: "str | bytes | bytearray | memoryview") -> ${type}:
-        if ${fresh}.__class__ is b"".__class__:
-            pass
-        elif ${fresh}.__class__ is "".__class__ or "".__class__.__instancecheck__(${fresh}):
-            ${fresh} = ${fresh}.encode("utf-8", "surrogatepass")
-        elif not ${fresh}.__class__.__name__ == "memoryview":
-            pass
-        elif not ${fresh}.ndim == ${fresh}.itemsize == 1:
-            raise (lambda: 0).__builtins__["TypeError"]("a view needs 1 dimension and 1-byte items")
-        elif not ${fresh}.format == "B":
-            ${fresh} = ${fresh}.cast("B") if ${fresh}.c_contiguous else ${fresh}.tobytes()
+        TYPE_TEST
         ${body}
-    `,
+    `.replace("TYPE_TEST", whole_type_test),
   helper: `
     def _${name}_${fresh}_part${number}(${fresh}: bytes) -> ${type}:
         ${body}
@@ -233,19 +223,9 @@ pub const python: Syntax = Syntax {
             ${fresh}_start = 0 if ${fresh}_start < -${fresh}.__len__() else ${fresh}_start + ${fresh}.__len__()
         ${fresh} = ${fresh}[${fresh}_start:${fresh}_start + ${reach}]
         ${fresh}_is_str = False
-        if ${fresh}.__class__ is b"".__class__:
-            pass
-        elif ${fresh}.__class__ is "".__class__ or "".__class__.__instancecheck__(${fresh}):
-            ${fresh} = ${fresh}.encode("utf-8", "surrogatepass")
-            ${fresh}_is_str = True
-        elif not ${fresh}.__class__.__name__ == "memoryview":
-            pass
-        elif not ${fresh}.ndim == ${fresh}.itemsize == 1:
-            raise (lambda: 0).__builtins__["TypeError"]("a view needs 1 dimension and 1-byte items")
-        elif not ${fresh}.format == "B":
-            ${fresh} = ${fresh}.tobytes()
+        TYPE_TEST
         ${body}
-    `,
+    `.replace("TYPE_TEST", longest_type_test),
   longest_helper: `
     def _${name}_${fresh}_part${number}(${fresh}: bytes, ${fresh}_is_str: "bool") -> """tuple[${type}, int]""":
         ${body}
@@ -259,4 +239,42 @@ pub const python: Syntax = Syntax {
   text_length: `(${length}, ${characters})[${fresh}_is_str]`,
   shorter: `${subject} < ${value}`,
   between: `${low} <= ${subject} <= ${high}`,
+}
+
+// A whole input may be large, so a view is copied only if it has a step, which `cast` refuses.
+const whole_type_test =
+  python_type_test(`${fresh}.cast("B") if ${fresh}.c_contiguous else ${fresh}.tobytes()`)
+
+// A longest match has already cut its input down to what's within reach, so a copy costs little.
+const longest_type_test = python_type_test(`${fresh}.tobytes()`, [`${fresh}_is_str = True`])
+
+// The statement in a Python function's body that makes its input's items the bytes 0 to 255. It
+// takes an expression for a view's bytes, and any statements to run once a str has been encoded.
+//
+// `not a == b` only means `a != b`. It's kept so that no caller's generated code changes.
+fn python_type_test(view_bytes: Str, after_encoding: [Str] = []) -> Text {
+  encoding: List<Text> = [
+    // A literal's class stands for the built-in's name. Plain bytes and a plain str are told first,
+    // by the tests that cost least, and `__instancecheck__` is `isinstance`, for a subclass of str.
+    `if ${fresh}.__class__ is b"".__class__:`,
+    `    pass`,
+    `elif ${fresh}.__class__ is "".__class__ or "".__class__.__instancecheck__(${fresh}):`,
+    // A lone surrogate gets its three bytes, where it would otherwise raise an error.
+    `    ${fresh} = ${fresh}.encode("utf-8", "surrogatepass")`,
+  ]
+
+  viewing: List<Text> = [
+    // A view has no literal, and no subclass, so its class is told by name. Anything else is
+    // indexed as it is.
+    `elif not ${fresh}.__class__.__name__ == "memoryview":`,
+    `    pass`,
+    `elif not ${fresh}.ndim == ${fresh}.itemsize == 1:`,
+    // A function knows the real built-ins, whatever names its module has.
+    `    raise (lambda: 0).__builtins__["TypeError"]("a view needs 1 dimension and 1-byte items")`,
+    // Other formats give items that are signed, or aren't numbers.
+    `elif not ${fresh}.format == "B":`,
+    "    $\{fresh} = {view_bytes}",
+  ]
+
+  (encoding + after_encoding.map(statement => "    {statement}") + viewing).join("\n    ")
 }

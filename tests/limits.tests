@@ -3,7 +3,8 @@ import keywords { Keyword, Limits, Lookup }
 import ../core/samples {
   CrowdedWord, Families, SmallLimit, Word, named, spell, vocabulary, words_of,
 }
-import ../test/shared/fixtures { Kind, Target, lookup_of, loosest }
+import ../targets
+import ../test/shared/fixtures { Kind, Target, both_kinds, lookup_of, loosest }
 
 data Measure { nesting: Int = 0, comparisons: Int = 0 }
 
@@ -37,10 +38,13 @@ fn measure(source: Str) -> List<Measure> {
   functions
 }
 
-// A longest match has these however it's divided: Rust's function that pairs a result with its
-// length, and Python's handling of the start.
+// The text has these however it's divided: Rust's function that pairs a result with its length, and
+// Python's handling of the start and its test of the input's type.
 fn is_uncounted(line: Str) -> Bool {
-  line.starts_with("fn find_kw_answer") or line.contains("if kw_start < ")
+  line.starts_with("fn find_kw_answer")
+    or ["if kw_start < ", "kw.__class__", "kw.ndim", "kw.format"].any(
+      subject => line.contains(subject)
+    )
 }
 
 fn Measure.is_within(self, limits: Limits) -> Bool {
@@ -117,4 +121,9 @@ test "word bytes with as many ranges as there can be are within the limits" {
   odd_bytes = List.filled_by(128, half => u8(2 * half + 1))
   limits = Limits { max_comparisons: each(1, 127, 128, 1000) }
   check_limits(:longest(odd_bytes), lookup_of(named(["a", "aa"])), limits)
+}
+
+test "Python's test of the input's type isn't counted, however it's spelled" {
+  source = each(both_kinds).generate(lookup_of([]), targets.python)
+  expect measure(source) == [Measure {}] and measure(source.replace("==", "!=")) == [Measure {}]
 }
