@@ -5,10 +5,10 @@ import keywords { Keyword, Lookup }
 import ./shared/bench { Drivers, Exam, Trial }
 import ./shared/lists { all_limits, hard_to_comment, inputs_near, vocabularies }
 
-const c: [u8] = embed "drivers/main.c"
-const go: [u8] = embed "drivers/main.go"
-const rust: [u8] = embed "drivers/main.rs"
-const python: [u8] = embed "drivers/main.py"
+const c: [u8] = embed "drivers/compilers.c"
+const go: [u8] = embed "drivers/compilers.go"
+const rust: [u8] = embed "drivers/compilers.rs"
+const python: [u8] = embed "drivers/compilers.py"
 
 fn main() {
   trials = all_trials()

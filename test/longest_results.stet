@@ -8,10 +8,10 @@ import ../targets
 // A lookup's name, its type, and its results, in which # stands for the word's number.
 type Shape = (Str, Str, Str)
 
-const c_driver: [u8] = embed "drivers/results.c"
-const go_driver: [u8] = embed "drivers/results.go"
-const rust_driver: [u8] = embed "drivers/results.rs"
-const python_driver: [u8] = embed "drivers/results.py"
+const c_driver: [u8] = embed "drivers/longest_results.c"
+const go_driver: [u8] = embed "drivers/longest_results.go"
+const rust_driver: [u8] = embed "drivers/longest_results.rs"
+const python_driver: [u8] = embed "drivers/longest_results.py"
 
 fn main() {
   io.with_temp_folder(folder => {

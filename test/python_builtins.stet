@@ -8,7 +8,7 @@ import ../targets
 // is what this kind of lookup returns, and `is_longest` says which kind it is.
 data Trial { before: Text = "", name: Text, listed: List<Keyword>, checks: Text }
 
-const driver: [u8] = embed "drivers/hidden.py"
+const driver: [u8] = embed "drivers/python_builtins.py"
 
 const trials: List<Trial> = [
   Trial {

@@ -9,8 +9,7 @@ data Trial { listed: List<Keyword>, ignore_case: Bool = false, calls: List<(Text
 
 data WrongAnswer { input: Text, limits: Limits, expected: Int, answer: Text? }
 
-const driver: [u8] = embed "drivers/calls.py"
-const starts_driver: [u8] = embed "drivers/starts.py"
+const driver: [u8] = embed "drivers/python_strings.py"
 
 const reserved = """
   False None True and as assert async await break class continue def del elif else except finally
@@ -65,9 +64,6 @@ fn main() {
       trial.run(folder, Limits {})
       trial.run(folder, Limits { max_nesting: 1, max_comparisons: 1 })
     }
-
-    try_starts(folder, Limits {})
-    try_starts(folder, Limits { max_nesting: 1, max_comparisons: 1 })
   })
 
   Console.print("Python gave each str its answer")
@@ -91,13 +87,4 @@ fn Trial.run(self, folder: Path, limits: Limits) {
     answer = answers.get(index)
     if answer != "{expected}" { fail WrongAnswer { input, limits, expected, answer } }
   }
-}
-
-// The driver has the calls of this longest match, and fails if one gets a wrong answer.
-fn try_starts(folder: Path, limits: Limits) {
-  listed = [Keyword("≤", "1"), Keyword("<", "2"), Keyword([0xc3], "3")]
-  lookup = Lookup { name: "find", result_type: "int", keywords: listed, default: "0" }
-  io.save("{folder}/lookup.py", keywords.generate_longest(lookup, targets.python, limits))
-  io.save("{folder}/starts.py", starts_driver)
-  _ = exec.output("python3 starts.py", exec.Start { folder })
 }

@@ -4,7 +4,7 @@ import io
 import keywords { Keyword, Limits, Lookup }
 import ../targets
 
-const driver: [u8] = embed "drivers/views.py"
+const driver: [u8] = embed "drivers/python_views.py"
 
 fn main() {
   listed = [Keyword("GET", "1"), Keyword("é", "2")]

@@ -10,8 +10,8 @@ data Trial { words: List<Text>, limits: Text, is_divided: Bool }
 data Mismatch { subject: Text, expected: Text, found: Text }
 
 const readme: Str = embed "../README.md"
-const driver: [u8] = embed "drivers/static.c"
-const longest_driver: [u8] = embed "drivers/static_longest.c"
+const driver: [u8] = embed "drivers/readme_whole.c"
+const longest_driver: [u8] = embed "drivers/readme_longest.c"
 const methods: List<Text> = ["GET", "PUT", "POST"]
 
 fn main() {

@@ -26,10 +26,10 @@ const trials: List<Trial> = [
   Trial { target: :python, declaration: "str = bytes = isinstance = type = 7", result: "str" },
 ]
 
-const c_driver: [u8] = embed "drivers/names.c"
-const go_driver: [u8] = embed "drivers/names.go"
-const rust_driver: [u8] = embed "drivers/names.rs"
-const python_driver: [u8] = embed "drivers/names.py"
+const c_driver: [u8] = embed "drivers/result_names.c"
+const go_driver: [u8] = embed "drivers/result_names.go"
+const rust_driver: [u8] = embed "drivers/result_names.rs"
+const python_driver: [u8] = embed "drivers/result_names.py"
 
 data WrongOutput { result: Text, output: Text }
 

@@ -7,10 +7,10 @@ import ../targets
 
 data WrongOutput { target: Text, output: Text }
 
-const c_driver: [u8] = embed "drivers/types.c"
-const go_driver: [u8] = embed "drivers/types.go"
-const rust_driver: [u8] = embed "drivers/types.rs"
-const python_driver: [u8] = embed "drivers/types.py"
+const c_driver: [u8] = embed "drivers/result_types.c"
+const go_driver: [u8] = embed "drivers/result_types.go"
+const rust_driver: [u8] = embed "drivers/result_types.rs"
+const python_driver: [u8] = embed "drivers/result_types.py"
 
 // Each driver prints what its four lookups give for "yes", and then for "yet". The integer is too
 // large for 32 bits or a double, and 0.1 isn't the same as a float.

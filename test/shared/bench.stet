@@ -25,7 +25,7 @@ data WrongAnswer { target: Text, question: Text, expected: Text, answer: Text? }
 data WrongExports { target: Text, exported: Text }
 data NotJustCode { target: Text, symbol: Text }
 
-const python_exports: [u8] = embed "../drivers/exports.py"
+const python_exports: [u8] = embed "../drivers/bench.py"
 
 pub fn try_all(trials: [Trial], take exam: Exam, drivers: Drivers) {
   io.with_temp_folder(folder => {
