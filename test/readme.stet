@@ -3,31 +3,30 @@
 import exec
 import io
 import random
+import ./shared/toolchains { Toolchain, c_program_exports }
 
 // The words, whose results count from 1, and the code for the limits.
-data Trial { words: List<Text>, limits: Text, is_divided: Bool }
+data StaticLookup { words: List<Text>, limits: Text, is_divided: Bool }
 
 data Mismatch { subject: Text, expected: Text, found: Text }
 
 const readme: Str = embed "../README.md"
-const driver: [u8] = embed "drivers/readme_whole.c"
-const longest_driver: [u8] = embed "drivers/readme_longest.c"
 const methods: List<Text> = ["GET", "PUT", "POST"]
 
 fn main() {
   var rng = random.new(1)
   many = List.filled_by(160, _ => List.filled_by(8, _ => u8('a' + rng.below(26))).utf8_lossy())
-  trials = [
-    Trial { words: methods, limits: "\{}", is_divided: false },
-    Trial { words: methods, limits: "\{ max_comparisons: 4 }", is_divided: true },
-    Trial { words: many, limits: "\{}", is_divided: true },
+  lookups = [
+    StaticLookup { words: methods, limits: "\{}", is_divided: false },
+    StaticLookup { words: methods, limits: "\{ max_comparisons: 4 }", is_divided: true },
+    StaticLookup { words: many, limits: "\{}", is_divided: true },
   ]
 
   package = io.real_path(".")
   io.with_temp_folder(folder => {
     io.save("{folder}/package.stet", io.read("package.stet"))
     _ = exec.output("stet add {exec.any_argument(package)} local/keywords", exec.Start { folder })
-    for trial in trials { trial.run(folder) }
+    for lookup in lookups { lookup.run(folder) }
     try_static_longest(folder, "\{}")
     try_static_longest(folder, "\{ max_nesting: 1, max_comparisons: 1 }")
     try_tokens(folder)
@@ -60,33 +59,24 @@ fn output_of(folder: Path, program: Str) -> Text {
   exec.output("stet run generate.stet", exec.Start { folder })
 }
 
-// Builds the program ./c, which has to export only its main.
-fn build_static(folder: Path, source: [u8]) {
-  start = exec.Start { folder }
-  io.save("{folder}/main.c", source)
-  _ = exec.output("gcc -std=c99 -pedantic -Wall -Wextra -Werror -c main.c", start)
-  compare(
-    "exports",
-    "main\n",
-    exec.output("nm --extern-only --defined-only --just-symbols main.o", start),
-  )
-
-  _ = exec.output("gcc main.o -o c", start)
+// Runs the lookup in one file with its driver, which has to export only its main.
+fn run_static(folder: Path, driver: Str, source: Str, input: Str = "") -> Text {
+  output = Toolchain.c.run(folder, Toolchain.c.driver(driver).replace("GENERATED", source), input)
+  compare("exports", "main\n", c_program_exports(folder))
+  output
 }
 
-fn Trial.run(self, folder: Path) {
+fn StaticLookup.run(self, folder: Path) {
   source = output_of(
     folder,
     static_program(@words, "generate(lookup, static_c, keywords.Limits {@limits})"),
   )
   compare("is divided", "{@is_divided}", "{source.contains("_part1(")}")
-  build_static(folder, driver.replace("GENERATED", source))
 
   // Each word gets its result, and gets the default if its last byte is wrong.
-  start = exec.Start { folder, input_permit: exec.any_input() }
   questions = @words.map(word => "{word}\n{word[..word.size - 1]}?\n").join("")
   answers = List.filled_by(@words.size, index => "{index + 1}\n0\n").join("")
-  compare("answers", answers, exec.output("env ./c", start, input: questions))
+  compare("answers", answers, run_static(folder, "readme_whole", source, questions))
 }
 
 fn try_static_longest(folder: Path, limits: Str) {
@@ -94,19 +84,14 @@ fn try_static_longest(folder: Path, limits: Str) {
   word_bytes = "{letters}{letters.upper_ascii()}0123456789_"
   call = "generate_longest(lookup, static_c, keywords.Limits {limits}, \"{word_bytes}\")"
   source = output_of(folder, static_program(["in", "int", "is", "is not", "+"], call))
-  build_static(folder, longest_driver.replace("GENERATED", source))
-  compare("the longest match", "2 3\n", exec.output("env ./c", exec.Start { folder }))
+  compare("the longest match", "2 3\n", run_static(folder, "readme_longest", source))
 }
 
 fn try_tokens(folder: Path) {
   heading = "## A longest match"
   io.save("{folder}/tokens.py", output_of(folder, shown_under(heading)))
-  io.save("{folder}/split.py", shown_under(heading, "python"))
-  compare(
-    "tokens",
-    shown_under(heading, "text"),
-    exec.output("python3 split.py", exec.Start { folder }),
-  )
+  printed = Toolchain.python.run(folder, shown_under(heading, "python"))
+  compare("tokens", shown_under(heading, "text"), printed)
 }
 
 fn compare(subject: Str, expected: Str, found: Str) {

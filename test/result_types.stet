@@ -1,16 +1,11 @@
 // Builds divided lookups whose results aren't small integers, with each target's real compiler, and
 // checks that every result comes through the helpers whole.
-import exec
 import io
 import keywords { Keyword, Limits, Lookup, Syntax }
-import ../targets
+import ./shared/fixtures { Target }
+import ./shared/toolchains { Toolchain }
 
 data WrongOutput { target: Text, output: Text }
-
-const c_driver: [u8] = embed "drivers/result_types.c"
-const go_driver: [u8] = embed "drivers/result_types.go"
-const rust_driver: [u8] = embed "drivers/result_types.rs"
-const python_driver: [u8] = embed "drivers/result_types.py"
 
 // Each driver prints what its four lookups give for "yes", and then for "yet". The integer is too
 // large for 32 bits or a double, and 0.1 isn't the same as a float.
@@ -22,32 +17,25 @@ const expected = """
 
 fn main() {
   io.with_temp_folder(folder => {
-    start = exec.Start { folder }
-
-    c = lookups(targets.c, ["long long", "double", "const char *", "Pair"])
-    io.save("{folder}/main.c", c_driver.replace("GENERATED", c))
-    _ = exec.output("gcc -std=c99 -pedantic -Wall -Wextra -Werror main.c -o c", start)
-    grade("C", exec.output("env ./c", start))
-    _ = exec.output("g++ -x c++ -Wall -Wextra -Werror main.c -o cpp", start)
-    grade("C++", exec.output("env ./cpp", start))
-
-    go = lookups(targets.go, ["int64", "float64", "string", "[2]int"])
-    io.save("{folder}/main.go", go_driver.replace("GENERATED", go))
-    grade("Go", exec.output("go run main.go", start))
-
-    rust = lookups(targets.rust, ["i64", "f64", "&'static str", "(u8, u8)"])
-    io.save("{folder}/main.rs", rust_driver.replace("GENERATED", rust))
-    _ = exec.output("rustc --edition 2021 -D warnings main.rs -o rust", start)
-    grade("Rust", exec.output("env ./rust", start))
-
-    python = lookups(targets.python, ["int", "float", "str", "tuple"])
-    io.save("{folder}/main.py", python_driver.replace("GENERATED", python))
-    grade("Python", exec.output("python3 main.py", start))
+    for toolchain in Toolchain.all {
+      program = toolchain.driver("result_types").replace("GENERATED", lookups(toolchain.target))
+      output = toolchain.run(folder, program)
+      if output != expected { fail WrongOutput { target: toolchain.title, output } }
+      Console.print("{toolchain.title} kept its results whole")
+    }
   })
 }
 
-// The types are the target's names for a wide integer, a double, a string and a pair.
-fn lookups(syntax: Syntax, types: [Str; 4]) -> Text {
+// The target's names for a wide integer, a double, a string and a pair.
+table types_of(target: Target) -> [Str; 4] {
+  :c      => ["long long", "double", "const char *", "Pair"]
+  :go     => ["int64", "float64", "string", "[2]int"]
+  :rust   => ["i64", "f64", "&'static str", "(u8, u8)"]
+  :python => ["int", "float", "str", "tuple"]
+}
+
+fn lookups(target: Target) -> Text {
+  (syntax, types) = (target.syntax, types_of(target))
   [
     divided(syntax, "whole", types[0], "9007199254740993", "-9007199254740993"),
     divided(syntax, "fraction", types[1], "0.1", "-2.5"),
@@ -60,9 +48,4 @@ fn lookups(syntax: Syntax, types: [Str; 4]) -> Text {
 fn divided(syntax: Syntax, name: Str, result_type: Str, result: Str, default: Str) -> Text {
   lookup = Lookup { name, result_type, keywords: [Keyword("yes", result)], default }
   keywords.generate(lookup, syntax, Limits { max_comparisons: 1 })
-}
-
-fn grade(target: Str, output: Str) {
-  if output != expected { fail WrongOutput { target, output } }
-  Console.print("{target} kept its results whole")
 }
