@@ -1,18 +1,14 @@
 // Generates lookups for each target, builds them with its real compiler, and compares their answers
 // with a search of the list.
 import codec
-import keywords { Keyword, Lookup }
-import ./shared/bench { Drivers, Exam, Trial }
+import keywords { Keyword }
+import ./shared/bench { Exam, Trial }
+import ./shared/fixtures { lookup_of }
 import ./shared/lists { all_limits, hard_to_comment, inputs_near, vocabularies }
-
-const c: [u8] = embed "drivers/compilers.c"
-const go: [u8] = embed "drivers/compilers.go"
-const rust: [u8] = embed "drivers/compilers.rs"
-const python: [u8] = embed "drivers/compilers.py"
 
 fn main() {
   trials = all_trials()
-  bench.try_all(trials, exam_for(trials), Drivers { c, go, rust, python })
+  bench.try_all("compilers", trials, exam_for(trials))
 }
 
 data Listing { words: List<List<u8>>, comments: Bool = false, breakers: List<Text>? = none }
@@ -38,18 +34,8 @@ fn all_trials() -> List<Trial> {
     for ignore_case in [false, true] {
       // A word's result is the index of the first word that counts as equal to it.
       listed = words.map(word => Keyword(word, "{find(words, word, ignore_case)}"))
-      for limits in all_limits {
-        lookup = Lookup {
-          name: "",
-          result_type: "",
-          keywords: listed,
-          default: "-1",
-          ignore_case,
-          comments,
-        }
-
-        trials.push(Trial { lookup, limits, breakers })
-      }
+      lookup = lookup_of(listed, ignore_case, comments, default: "-1")
+      for limits in all_limits { trials.push(Trial { lookup, limits, breakers }) }
     }
   }
 

@@ -1,14 +1,10 @@
 // Generates longest matches for each target, builds them with its real compiler, and compares their
 // answers with some that were worked out by hand, and with a search of the list.
 import codec
-import keywords { Keyword, Lookup }
-import ./shared/bench { Drivers, Exam, Trial }
+import keywords { Keyword }
+import ./shared/bench { Exam, Trial }
+import ./shared/fixtures { lookup_of, numbered }
 import ./shared/lists { all_limits, hard_to_comment, inputs_near, vocabularies }
-
-const c: [u8] = embed "drivers/longest.c"
-const go: [u8] = embed "drivers/longest.go"
-const rust: [u8] = embed "drivers/longest.rs"
-const python: [u8] = embed "drivers/longest.py"
 
 // An input, with the result and the length that it has to get.
 type Question = (List<u8>, Int, Size)
@@ -28,15 +24,7 @@ data Example {
 fn main() {
   var trials = List<Trial>(), exam = Exam { questions: "", answers: "" }
   for example in worked_by_hand() + searched() {
-    lookup = Lookup {
-      name: "",
-      result_type: "",
-      keywords: example.listed,
-      default: "0",
-      ignore_case: example.ignore_case,
-      comments: example.comments,
-    }
-
+    lookup = lookup_of(example.listed, example.ignore_case, example.comments)
     for limits in all_limits {
       for (input, result, length) in example.questions {
         exam.questions.add("{trials.size}:{codec.hex(input)}\n")
@@ -52,14 +40,7 @@ fn main() {
     }
   }
 
-  sizes = trials.map(trial => "{trial.lookup.keywords.map(each => each.word.size).max() else 0}")
-  c_with_sizes = c.replace("LONGEST_WORDS", sizes.join(", "))
-  bench.try_all(trials, exam, Drivers { c: c_with_sizes, go, rust, python })
-}
-
-// The results count from 1.
-fn numbered(words: [Str]) -> List<Keyword> {
-  List.filled_by(words.size, index => Keyword(words[index], "{index + 1}"))
+  bench.try_all("longest", trials, exam)
 }
 
 fn asking(questions: [(Str, Int, Size)]) -> List<Question> {

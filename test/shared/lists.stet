@@ -1,11 +1,12 @@
 // The lists, limits and inputs that the real compilers are tried on.
 import keywords { Limits }
 import random
+import ./fixtures { tightest }
 
 pub const all_limits: List<Limits> = [
   Limits {},
   Limits { max_nesting: 2, max_comparisons: 9 },
-  Limits { max_nesting: 1, max_comparisons: 1 },
+  tightest,
 ]
 
 // Words of up to three pieces. Their characters have each width in UTF-8, and include ones that an

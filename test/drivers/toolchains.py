@@ -1,4 +1,4 @@
-# Prints the names that `from lookups import *` brings in.
+# Prints the names that `from lookups import *` brings in, for shared/toolchains.stet.
 import lookups
 
 for name in vars(lookups):
