@@ -3,11 +3,9 @@
 import keywords { Keyword, Limits, Lookup }
 import random
 import ../targets
+import ./shared/fixtures { lookup_of, loosest, tightest }
 
 data WrongCount { title: Text, expected: Int, found: Int }
-
-const tightest = Limits { max_nesting: 1, max_comparisons: 1 }
-const loosest = Limits { max_nesting: Int.max_value(), max_comparisons: Int.max_value() }
 
 fn main() {
   var rng = random.new(1)
@@ -26,15 +24,7 @@ fn main() {
 }
 
 fn try_all_limits(title: Str, words: [List<u8>]) {
-  listed = words.map(word => Keyword(word, "FOUND"))
-  lookup = Lookup {
-    name: "find",
-    result_type: "int",
-    keywords: listed,
-    default: "0",
-    ignore_case: true,
-  }
-
+  lookup = lookup_of(words.map(word => Keyword(word, "FOUND")), ignore_case: true)
   for limits in [Limits {}, tightest, loosest] {
     start = Clock.monotonic()
     source = keywords.generate(lookup, targets.c, limits)

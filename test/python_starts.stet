@@ -1,20 +1,17 @@
 // Calls a Python longest match from many starts, both whole and divided as far as it goes. The
 // driver has the calls, and fails if one gets a wrong answer or takes too much time or memory.
-import exec
 import io
 import keywords { Keyword }
 import ../targets
 import ./shared/fixtures { default_and_tightest, lookup_of }
-
-const driver: [u8] = embed "drivers/python_starts.py"
+import ./shared/toolchains { Toolchain }
 
 fn main() {
   lookup = lookup_of([Keyword("≤", "1"), Keyword("<", "2"), Keyword([0xc3], "3")])
   io.with_temp_folder(folder => {
-    io.save("{folder}/main.py", driver)
     for limits in default_and_tightest {
       io.save("{folder}/lookup.py", keywords.generate_longest(lookup, targets.python, limits))
-      _ = exec.output("python3 main.py", exec.Start { folder })
+      _ = Toolchain.python.run(folder, Toolchain.python.driver("python_starts"))
     }
   })
 

@@ -1,22 +1,20 @@
 // Calls both kinds of Python lookup with views, both whole and divided as far as they go.
-import exec
 import io
-import keywords { Keyword, Limits, Lookup }
+import keywords { Keyword, Lookup }
 import ../targets
-
-const driver: [u8] = embed "drivers/python_views.py"
+import ./shared/fixtures { default_and_tightest, lookup_of }
+import ./shared/toolchains { Toolchain }
 
 fn main() {
   listed = [Keyword("GET", "1"), Keyword("é", "2")]
-  lookup = Lookup { name: "whole", result_type: "int", keywords: listed, default: "0" }
+  lookup = Lookup { ..lookup_of(listed), name: "whole" }
   renamed = Lookup { ..lookup, name: "longest" }
   io.with_temp_folder(folder => {
-    io.save("{folder}/views.py", driver)
-    for limits in [Limits {}, Limits { max_nesting: 1, max_comparisons: 1 }] {
+    for limits in default_and_tightest {
       whole = keywords.generate(lookup, targets.python, limits)
       longest = keywords.generate_longest(renamed, targets.python, limits)
       io.save("{folder}/lookups.py", "{whole}\n{longest}")
-      _ = exec.output("python3 -B views.py", exec.Start { folder })
+      _ = Toolchain.python.run(folder, Toolchain.python.driver("python_views"))
     }
   })
 

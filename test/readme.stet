@@ -2,11 +2,13 @@
 // Builds each static function in one file with its caller, and runs the loop that splits a line.
 import exec
 import io
+import keywords { Limits }
 import random
+import ./shared/fixtures { default_and_tightest }
 import ./shared/toolchains { Toolchain, c_program_exports }
 
-// The words, whose results count from 1, and the code for the limits.
-data StaticLookup { words: List<Text>, limits: Text, is_divided: Bool }
+// The words' results count from 1.
+data StaticLookup { words: List<Text>, limits: Limits, is_divided: Bool }
 
 data Mismatch { subject: Text, expected: Text, found: Text }
 
@@ -17,9 +19,9 @@ fn main() {
   var rng = random.new(1)
   many = List.filled_by(160, _ => List.filled_by(8, _ => u8('a' + rng.below(26))).utf8_lossy())
   lookups = [
-    StaticLookup { words: methods, limits: "\{}", is_divided: false },
-    StaticLookup { words: methods, limits: "\{ max_comparisons: 4 }", is_divided: true },
-    StaticLookup { words: many, limits: "\{}", is_divided: true },
+    StaticLookup { words: methods, limits: Limits {}, is_divided: false },
+    StaticLookup { words: methods, limits: Limits { max_comparisons: 4 }, is_divided: true },
+    StaticLookup { words: many, limits: Limits {}, is_divided: true },
   ]
 
   package = io.real_path(".")
@@ -27,8 +29,7 @@ fn main() {
     io.save("{folder}/package.stet", io.read("package.stet"))
     _ = exec.output("stet add {exec.any_argument(package)} local/keywords", exec.Start { folder })
     for lookup in lookups { lookup.run(folder) }
-    try_static_longest(folder, "\{}")
-    try_static_longest(folder, "\{ max_nesting: 1, max_comparisons: 1 }")
+    for limits in default_and_tightest { try_static_longest(folder, limits) }
     try_tokens(folder)
   })
 
@@ -67,10 +68,8 @@ fn run_static(folder: Path, driver: Str, source: Str, input: Str = "") -> Text {
 }
 
 fn StaticLookup.run(self, folder: Path) {
-  source = output_of(
-    folder,
-    static_program(@words, "generate(lookup, static_c, keywords.Limits {@limits})"),
-  )
+  source =
+    output_of(folder, static_program(@words, "generate(lookup, static_c, keywords.{@limits})"))
   compare("is divided", "{@is_divided}", "{source.contains("_part1(")}")
 
   // Each word gets its result, and gets the default if its last byte is wrong.
@@ -79,10 +78,10 @@ fn StaticLookup.run(self, folder: Path) {
   compare("answers", answers, run_static(folder, "readme_whole", source, questions))
 }
 
-fn try_static_longest(folder: Path, limits: Str) {
+fn try_static_longest(folder: Path, limits: Limits) {
   letters = "abcdefghijklmnopqrstuvwxyz"
   word_bytes = "{letters}{letters.upper_ascii()}0123456789_"
-  call = "generate_longest(lookup, static_c, keywords.Limits {limits}, \"{word_bytes}\")"
+  call = "generate_longest(lookup, static_c, keywords.{limits}, \"{word_bytes}\")"
   source = output_of(folder, static_program(["in", "int", "is", "is not", "+"], call))
   compare("the longest match", "2 3\n", run_static(folder, "readme_longest", source))
 }

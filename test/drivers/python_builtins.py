@@ -27,7 +27,7 @@ def forms_of(text):
     return [text, Token(text), data, bytearray(data), *views]
 
 
-is_longest = sys.argv[1] == "longest"
+is_longest = IS_LONGEST
 paths = list(pathlib.Path("named").iterdir())
 assert len(paths) > 100
 for path in paths:
