@@ -1,5 +1,6 @@
 // Follows README.md's steps, with the code that it shows, in a project that adds this package.
-// Builds each static function in one file with its caller, and runs the loop that splits a line.
+// Runs the first example, builds each static function in one file with its caller, and runs the
+// loop that splits a line.
 import exec
 import io
 import keywords { Limits }
@@ -13,6 +14,7 @@ data StaticLookup { words: List<Text>, limits: Limits, is_divided: Bool }
 data Mismatch { subject: Text, expected: Text, found: Text }
 
 const readme: Str = embed "../README.md"
+const first_heading = "## Generating a lookup"
 const methods: List<Text> = ["GET", "PUT", "POST"]
 
 fn main() {
@@ -28,12 +30,13 @@ fn main() {
   io.with_temp_folder(folder => {
     io.save("{folder}/package.stet", io.read("package.stet"))
     _ = exec.output("stet add {exec.any_argument(package)} local/keywords", exec.Start { folder })
+    try_first_example(folder)
     for lookup in lookups { lookup.run(folder) }
     for limits in default_and_tightest { try_static_longest(folder, limits) }
     try_tokens(folder)
   })
 
-  Console.print("the README's static functions built, whole and divided, and its loop ran")
+  Console.print("the README's examples ran, and its static functions built, whole and divided")
 }
 
 // The first block in that language under this heading.
@@ -49,15 +52,21 @@ fn keywords_code(words: [Text]) -> Text {
 
 // The first example, with these words and this call.
 fn static_program(words: [Text], call: Str) -> Text {
-  example = shown_under("# keywords")
+  example = shown_under(first_heading)
     .replace(keywords_code(methods), keywords_code(words))
     .replace("generate(lookup, targets.c)", call)
-  "{example}\n{shown_under("## A private function in C")}"
+  "{example}\n{shown_under("### A private function in C")}"
 }
 
 fn output_of(folder: Path, program: Str) -> Text {
   io.save("{folder}/generate.stet", program)
   exec.output("stet run generate.stet", exec.Start { folder })
+}
+
+fn try_first_example(folder: Path) {
+  // `Console.print` adds a line break to the one that the source ends in.
+  expected = "{shown_under(first_heading, "c")}\n"
+  compare("the first example", expected, output_of(folder, shown_under(first_heading)))
 }
 
 // Runs the lookup in one file with its driver, which has to export only its main.
