@@ -15,7 +15,7 @@ These are for a lookup and a syntax that keep to the limits in README.md.
 7. My result expressions come out exactly as I wrote them, and keep their type through any helpers. Only the answer's expression is evaluated, and only once. A plain type or a result that works in a lookup of the whole input works in a longest match.
 8. In the package's own targets, the output builds by itself (in Go, after my package clause). It exports my function, unless I made it `static`, but none of its helpers. No parameter or helper hides a name that's written in my results.
 9. In Python, a `str` gets the result that its UTF-8 bytes would, a one-dimensional view of one-byte items gets the answer that `bytes(view)` would, and any other view raises an error. That holds whatever my lookup is called, and whichever built-in functions my module hides. A longest match from a start answers as it would for `text[start:]`, in a time that doesn't grow with the size of the text. Its length for a `str` counts characters, and one that's partly matched counts as one.
-10. Only if I ask for comments, each place that gives a listed word's result names that word, and never another. The comment is at the end of the line on which the result ends. The default gets none, nor does a call of a helper.
+10. Comments are off unless I ask for them. With them on, each place that gives a listed word's result names that word, and never another. The comment is at the end of the line on which the result ends. The default gets none, nor does a call of a helper.
 11. Comments change nothing else in the text, whatever bytes my words have, and don't count toward the limits. In a syntax that starts from a target, my breakers add to what the target escapes, so none can let a comment change an answer. They escape only words that have them.
 
 ## Other rules
